@@ -1,0 +1,15 @@
+# Notes
+
+## Open questions about the spec
+- **What makes a change contradictory?** Taken to mean that it names the state it came from, and the subject wasn't in that state. There's no table of allowed moves.
+- **Does a state that's entered and left at one moment count as a visit?** Taken as no. It makes no stay, a later visit isn't a return, and its change is listed.
+- **Has a clock reached its limit if it stops exactly on it?** Taken as yes. A caller who wants "went over" compares the reading's `elapsed` with the limit.
+- **Does a final state, such as "delivered", end the trail?** Taken as no, since the stays have to add up to the closing time. That stay is in progress like any other last stay.
+
+## Rules that must always hold
+1. A subject's stays add up exactly to the time from its first change to the closing time.
+2. At any moment, each started subject is in exactly one state, and a head count counts it once, there.
+3. A stay still in progress is never reported as finished.
+4. No change vanishes: it starts a stay, or it's listed with the reason. No stay is made up.
+5. Totals count each stay once, as a first visit or as a return, and lose no time however large they get.
+6. A clock counts only time in its chosen states, and reaches its limit neither early nor late.
