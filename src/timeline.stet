@@ -1,0 +1,149 @@
+// One subject's stays, from its first change to the closing time.
+
+part of dwell
+
+// A finished stay holds the moment that the subject left. One in progress holds the closing time,
+// which is only as far as anyone has looked.
+pub type End = finished(Moment) | in_progress(Moment)
+
+// An unbroken stretch of time in one state.
+pub data Stay<State: Key + Copy + Owned> {
+  state: State,
+  since: Moment,
+  end: End,
+  // 1 for the subject's first stay in this state, 2 for its first return, and so on.
+  visit: Int,
+  // The position, in the list of changes, of the one that started this stay.
+  change: Size,
+}
+
+pub fn Stay.is_return(self) -> Bool { @visit > 1 }
+
+pub fn Stay.is_finished(self) -> Bool { @end is :finished(_) }
+
+// How long the stay lasted or, if it's in progress, how long it had lasted by the closing time.
+pub fn Stay.elapsed(self) -> Duration { @until() - @since }
+
+fn Stay.until(self) -> Moment {
+  match @end {
+    :finished(at) | :in_progress(at) => at
+  }
+}
+
+// At the moment of a change, the subject is already in its new state.
+pub spec fn Stay.covers(self, at: Moment) -> Bool {
+  match @end {
+    :finished(left) => @since <= at < left
+    :in_progress(closing) => @since <= at <= closing
+  }
+}
+
+// A subject's stays, oldest first.
+pub type Timeline<State: Key + Copy + Owned> {
+  pub readonly stays: List<Stay<State>>,
+  pub readonly closing: Moment,
+}
+  claim @stays.size > 0
+  claim every stay in @stays { stay.since <= @closing }
+
+  claim every later in 0..@stays.size {
+    every earlier in 0..later { @stays[earlier].since < @stays[later].since }
+  }
+
+  // A stay is finished exactly when a stay in another state follows it.
+  claim every i in 1..@stays.size {
+    @stays[i - 1].end == :finished(@stays[i].since) and @stays[i - 1].state != @stays[i].state
+  }
+
+  claim @stays[@stays.size - 1].end == :in_progress(@closing)
+
+  // The stays add up to the time from the first change to the closing time.
+  claim @stays.sum(stay => stay.elapsed().micros()) == @closing.micros() - @stays[0].since.micros()
+
+  claim visits_are_numbered(@stays)
+
+spec fn visits_are_numbered<State: Key + Copy + Owned>(stays: [Stay<State>]) -> Bool {
+  every i, stay in stays {
+    stay.visit == 1 + stays[..i].count(earlier => earlier.state == stay.state)
+  }
+}
+
+// Nothing is known about the time after the closing time, so an answer there would be a guess.
+pub data AfterClosing { at: Moment, closing: Moment }
+
+pub AfterClosing is Shown {
+  fn text(self) -> LogLine { "{@at} is after the closing time, {@closing}" }
+}
+
+// A change that moves its subject to another state.
+data Move<State: Key + Copy + Owned> { at: Moment, state: State, change: Size }
+
+// Each move is later than those before it, and changes the state.
+spec fn is_trail<State: Key + Copy + Owned>(moves: [Move<State>]) -> Bool {
+  (every later in 0..moves.size {
+    every earlier in 0..later { moves[earlier].at < moves[later].at }
+  }) and every i in 1..moves.size { moves[i - 1].state != moves[i].state }
+}
+
+fn Timeline.new(moves: [Move<State>], closing: Moment) -> Timeline<State> {
+  proved require moves.size > 0 and is_trail(moves)
+  proved require every move in moves { move.at <= closing }
+  claim result.closing == closing and result.stays.size == moves.size
+  claim every i, stay in result.stays { stay.is_started_by(moves[i]) }
+
+  var stays = List<Stay<State>>(), visits = Map<State, Int>()
+  for i, move in moves {
+    invariant stays.sum(stay => stay.elapsed().micros())
+      == (if i < moves.size { moves[i].at } else { closing }).micros() - moves[0].at.micros()
+
+    invariant every state: State {
+      (visits.get(state) else 0) == stays.count(stay => stay.state == state)
+    }
+
+    invariant visits_are_numbered(stays)
+
+    end: End = if i + 1 < moves.size { :finished(moves[i + 1].at) } else { :in_progress(closing) }
+    edit visit = visits.get_or_insert(move.state, 0)
+    visit += 1
+    stays.push(Stay { state: move.state, since: move.at, end, visit, change: move.change })
+  }
+
+  Timeline { stays, closing }
+}
+
+spec fn Stay.is_started_by(self, move: Move<State>) -> Bool {
+  @since == move.at and @state == move.state and @change == move.change
+}
+
+// The moment of the subject's first change.
+pub fn Timeline.started(self) -> Moment { @stays[0].since }
+
+// The stay that's in progress at the closing time.
+pub fn Timeline.current(self) -> read Stay<State> { @stays[@stays.size - 1] }
+
+// The subject's state at a moment, or none if it hadn't started.
+pub fn Timeline.state_at(self, at: Moment) -> State? fails AfterClosing {
+  claim fails == (at > @closing)
+  claim if succeeds { (result is none) == (at < @started()) }
+  claim if succeeds {
+    every stay in @stays {
+      if stay.covers(at) { result == stay.state }
+    }
+  }
+
+  if at > @closing { fail AfterClosing { at, closing: @closing } }
+  begun = @stays.partition_point(stay => stay.since <= at)
+  if begun == 0 { none } else { @stays[begun - 1].state }
+}
+
+// From its first change to the closing time, a subject is in exactly one stay.
+pub proof fn is_in_one_stay<State: Key + Copy + Owned>(timeline: Timeline<State>, at: Moment) {
+  spec is_known = timeline.started() <= at <= timeline.closing
+
+  claim timeline.stays.count(stay => stay.covers(at)) == if is_known { 1 } else { 0 }
+
+  prove every i in 0..timeline.stays.size {
+    timeline.stays[..i].count(stay => stay.covers(at))
+      == if timeline.started() <= at < timeline.stays[i].since { 1 } else { 0 }
+  }
+}
