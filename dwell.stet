@@ -3,6 +3,6 @@
 
 pub module
 
-part src/timeline
+part src/changes, src/timeline
 
 must only panic explicitly

@@ -1,4 +1,4 @@
-fn hour(n: Int) -> Moment { Moment.epoch() + n * 1h }
+import ./helpers { hour }
 
 fn reopened_ticket() -> Timeline<Text> {
   moves: List<Move<Text>> = [

@@ -1,0 +1,1 @@
+pub fn hour(n: Int) -> Moment { Moment.epoch() + n * 1h }
