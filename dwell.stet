@@ -3,6 +3,6 @@
 
 pub module
 
-part src/changes, src/timeline
+part src/changes, src/history, src/timeline
 
 must only panic explicitly

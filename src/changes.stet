@@ -145,6 +145,9 @@ fn Trail.list(edit self, change: Size, take reason: Reason<State>) {
 }
 
 spec fn Trail.accounts_for(self, change: Int) -> Bool {
-  (any move in @moves { move.change == change })
-    or any anomaly in @anomalies { anomaly.change == change }
+  is_listed(@anomalies, change) or any move in @moves { move.change == change }
+}
+
+spec fn is_listed<State: Key + Copy + Owned>(anomalies: [Anomaly<State>], change: Int) -> Bool {
+  any anomaly in anomalies { anomaly.change == change }
 }
