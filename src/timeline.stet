@@ -6,6 +6,13 @@ part of dwell
 // which is only as far as anyone has looked.
 pub type End = finished(Moment) | in_progress(Moment)
 
+// This is private, so that a caller can't take the closing time for the end of a stay by accident.
+fn End.moment(self) -> Moment {
+  match self {
+    :finished(at) | :in_progress(at) => at
+  }
+}
+
 // An unbroken stretch of time in one state.
 pub data Stay<State: Key + Copy + Owned> {
   state: State,
@@ -15,20 +22,14 @@ pub data Stay<State: Key + Copy + Owned> {
   visit: Int,
   // The position, in the list of changes, of the one that started this stay.
   change: Size,
-}
+} where since <= end.moment()
 
 pub fn Stay.is_return(self) -> Bool { @visit > 1 }
 
 pub fn Stay.is_finished(self) -> Bool { @end is :finished(_) }
 
 // How long the stay lasted or, if it's in progress, how long it had lasted by the closing time.
-pub fn Stay.elapsed(self) -> Duration { @until() - @since }
-
-fn Stay.until(self) -> Moment {
-  match @end {
-    :finished(at) | :in_progress(at) => at
-  }
-}
+pub fn Stay.elapsed(self) -> Duration { @end.moment() - @since }
 
 // At the moment of a change, the subject is already in its new state.
 pub spec fn Stay.covers(self, at: Moment) -> Bool {

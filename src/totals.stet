@@ -1,0 +1,133 @@
+// Stays added up by state.
+
+part of dwell
+
+// The time from the first Moment to the last.
+const longest_stay_micros = 1 << 60
+
+// A number of stays, and the time spent in them.
+pub type Tally {
+  pub readonly stays: Size = 0,
+  // This isn't a Duration, which silently stops at about 36,000 years. A million parcels pass that
+  // two weeks after they're delivered.
+  pub readonly micros: i128 = 0,
+}
+  claim 0 <= @micros <= @stays * longest_stay_micros
+
+// The time in all, or none if it's too long for a Duration.
+pub fn Tally.time(self) -> Duration? { Duration.checked_from_micros(try Int.of(@micros)) }
+
+pub fn Tally.hours(self) -> F64 { F64(@micros) / F64(1h.micros()) }
+
+// The mean time of a stay, rounded down to a microsecond, or none if there are no stays.
+pub fn Tally.mean(self) -> Duration? {
+  if @stays == 0 { none } else { Int(@micros / @stays) * 1us }
+}
+
+pub fn Tally.plus(self, other: Tally) -> Tally {
+  stays = Size.of(@stays + other.stays) else panic("there are more stays than memory could hold")
+  Tally { stays, micros: @micros + other.micros }
+}
+
+// Stays in progress are kept apart, since their lengths aren't known yet.
+pub data Visits { finished: Tally = Tally {}, in_progress: Tally = Tally {} }
+
+pub fn Visits.all(self) -> Tally { @finished.plus(@in_progress) }
+
+// The stays in one state.
+pub data Totals { first_visits: Visits = Visits {}, returns: Visits = Visits {} }
+
+pub fn Totals.all(self) -> Tally { @first_visits.all().plus(@returns.all()) }
+
+// The totals for each state that this subject has stayed in.
+pub fn Timeline.totals(self) -> Map<State, Totals> {
+  claim every kind: Kind<State> { kind.stays_in(result) == kind.count(@stays) }
+  claim every kind: Kind<State> { kind.micros_in(result) == kind.micros(@stays) }
+
+  var totals = Map<State, Totals>()
+  add_stays(edit totals, @stays)
+  totals
+}
+
+// The totals for each state that any subject has stayed in.
+pub fn History.totals(self) -> Map<State, Totals> {
+  claim every kind: Kind<State> {
+    kind.stays_in(result) == @timelines.values().sum(timeline => kind.count(timeline.stays))
+  }
+
+  claim every kind: Kind<State> {
+    kind.micros_in(result) == @timelines.values().sum(timeline => kind.micros(timeline.stays))
+  }
+
+  var totals = Map<State, Totals>()
+  for i in 0..@timelines.size {
+    invariant every kind: Kind<State> {
+      kind.stays_in(totals) == @timelines.values()[..i].sum(timeline => kind.count(timeline.stays))
+    }
+
+    invariant every kind: Kind<State> {
+      kind.micros_in(totals)
+        == @timelines.values()[..i].sum(timeline => kind.micros(timeline.stays))
+    }
+
+    add_stays(edit totals, @timelines.value_at(i).stays)
+  }
+
+  totals
+}
+
+fn add_stays<State: Key + Copy + Owned>(edit totals: Map<State, Totals>, stays: [Stay<State>]) {
+  claim every kind: Kind<State> {
+    kind.stays_in(totals) == kind.stays_in(old totals) + kind.count(stays)
+  }
+
+  claim every kind: Kind<State> {
+    kind.micros_in(totals) == kind.micros_in(old totals) + kind.micros(stays)
+  }
+
+  for i, stay in stays {
+    invariant every kind: Kind<State> {
+      kind.stays_in(totals) == kind.stays_in(old totals) + kind.count(stays[..i])
+    }
+
+    invariant every kind: Kind<State> {
+      kind.micros_in(totals) == kind.micros_in(old totals) + kind.micros(stays[..i])
+    }
+
+    totals.get_or_insert(stay.state, Totals {}).add(stay)
+  }
+}
+
+fn Totals.add<State: Key + Copy + Owned>(edit self, stay: Stay<State>) {
+  edit visits = if stay.is_return() { @returns } else { @first_visits }
+  edit tally = if stay.is_finished() { visits.finished } else { visits.in_progress }
+  tally = tally.plus(Tally { stays: 1, micros: stay.elapsed().micros() })
+}
+
+// The claims above are about each kind of stay that has a tally of its own.
+spec data Kind<State: Key + Copy + Owned> { state: State, is_return: Bool, is_finished: Bool }
+
+spec fn Kind.has(self, stay: Stay<State>) -> Bool {
+  stay.state == @state
+    and (stay.visit > 1) == @is_return
+    and (stay.end is :finished(_)) == @is_finished
+}
+
+spec fn Kind.count(self, stays: [Stay<State>]) -> Int { stays.count(stay => @has(stay)) }
+
+spec fn Kind.micros(self, stays: [Stay<State>]) -> Int {
+  stays.sum(stay => if @has(stay) { stay.elapsed().micros() } else { 0 })
+}
+
+spec fn Kind.tally(self, totals: Totals) -> Tally {
+  visits = if @is_return { totals.returns } else { totals.first_visits }
+  if @is_finished { visits.finished } else { visits.in_progress }
+}
+
+spec fn Kind.stays_in(self, totals: Map<State, Totals>) -> Int {
+  if totals.get(@state) is some(found) { @tally(found).stays } else { 0 }
+}
+
+spec fn Kind.micros_in(self, totals: Map<State, Totals>) -> Int {
+  if totals.get(@state) is some(found) { @tally(found).micros } else { 0 }
+}

@@ -1,0 +1,49 @@
+import ./helpers { history_of }
+
+fn two_tickets() -> History<Text, Text> {
+  history_of(
+    [
+      ("a", 0, "open"),
+      ("a", 1, "held"),
+      ("a", 2, "open"),
+      ("a", 4, "held"),
+      ("a", 5, "open"),
+      ("b", 1, "open"),
+    ],
+    closing: 9,
+  )
+}
+
+fn Tally.pair(self) -> (Int, Duration?) { (@stays, @time()) }
+
+test "first visits are apart from returns, and finished stays from those in progress" {
+  open = two_tickets().totals()["open"]
+  expect open.first_visits.finished.pair() == (1, 1h)
+  expect open.first_visits.in_progress.pair() == (1, 8h)
+  expect open.returns.finished.pair() == (1, 2h)
+  expect open.returns.in_progress.pair() == (1, 4h)
+  expect open.returns.all().pair() == (2, 6h)
+  expect open.all().pair() == (4, 15h)
+}
+
+test "a subject's totals have only its own stays" {
+  totals = two_tickets().timelines["b"].totals()
+  expect totals.keys() == ["open"] and totals["open"].all().pair() == (1, 8h)
+}
+
+test "a tally has a mean only if it has stays" {
+  totals = two_tickets().totals()
+  expect totals["open"].all().mean() == 3h + 45m
+  expect totals["held"].returns.in_progress.mean() is none
+}
+
+test "a total that's too long for a Duration, or even an Int, is still exact" {
+  subjects = each(5, 100)
+  hours = 87_600_000  // About 10,000 years.
+  names = List.filled_by(subjects, i => "{i}")
+  all = history_of(names.map(name => (name[..], 0, "open")), closing: hours).totals()["open"].all()
+  expect all.micros == i128(subjects) * hours * 3_600_000_000
+  expect all.time() is none
+  expect all.hours() == F64(subjects * hours)
+  expect all.mean() == hours * 1h
+}
