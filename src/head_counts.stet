@@ -1,0 +1,178 @@
+// How many subjects are in each state at chosen moments.
+
+part of dwell
+
+// `by_state` has every state that any subject ever stayed in, even one that's empty at this moment.
+pub data HeadCount<State: Key + Copy + Owned> { at: Moment, by_state: Map<State, Int> }
+
+// The number of subjects in a state, which is 0 if nobody ever stayed in it.
+pub fn HeadCount.in_state(self, state: read State) -> Int { @by_state.get(state) else 0 }
+
+// Returns a head count for each moment, in the order given. Each call sorts all the stays, so ask
+// for many moments at once.
+pub fn History.head_counts(self, moments: [Moment]) -> List<HeadCount<State>> fails AfterClosing {
+  claim fails == moments.any(at => at > @closing)
+  claim if succeeds { result.size == moments.size }
+  claim if succeeds {
+    every i, count in result { count.at == moments[i] }
+  }
+
+  claim if succeeds {
+    every count in result {
+      every state: State {
+        count.in_state(state)
+          == @timelines.values().count(timeline => timeline.is_in(state, count.at))
+      }
+    }
+  }
+
+  if moments.first_where(at => at > @closing) is some(at) {
+    fail AfterClosing { at, closing: @closing }
+  }
+
+  traffic = @traffic()
+  moments.map(at => head_count(traffic, at))
+}
+
+pub spec fn Timeline.is_in(self, state: State, at: Moment) -> Bool {
+  any stay in @stays { stay.state == state and stay.covers(at) }
+}
+
+// The moments at which subjects entered one state, and left it.
+data Traffic { entries: List<Moment> = [], exits: List<Moment> = [] }
+
+fn History.traffic(self) -> Map<State, Traffic> {
+  claim every _, traffic in result { traffic.is_sorted() }
+  claim every state: State {
+    every at: Moment {
+      at > @closing
+        or present(result, state, at)
+          == @timelines.values().count(timeline => timeline.is_in(state, at))
+    }
+  }
+
+  var by_state = Map<State, Traffic>()
+  for i in 0..@timelines.size {
+    invariant every state: State {
+      every at: Moment {
+        at > @closing
+          or present(by_state, state, at)
+            == @timelines.values()[..i].count(timeline => timeline.is_in(state, at))
+      }
+    }
+
+    add_traffic(edit by_state, @timelines.value_at(i))
+  }
+
+  spec unsorted = by_state
+  for i in 0..by_state.size {
+    invariant by_state.size == unsorted.size
+    invariant every done in 0..i { by_state.value_at(done).is_sorted() }
+    invariant every state: State {
+      every at: Moment { present(by_state, state, at) == present(unsorted, state, at) }
+    }
+
+    by_state.value_at(i).sort()
+  }
+
+  by_state
+}
+
+fn add_traffic<State: Key + Copy + Owned>(
+  edit by_state: Map<State, Traffic>,
+  timeline: Timeline<State>,
+) {
+  claim every state: State {
+    every at: Moment {
+      at > timeline.closing
+        or present(by_state, state, at)
+          == present(old by_state, state, at) + if timeline.is_in(state, at) { 1 } else { 0 }
+    }
+  }
+
+  for i, stay in timeline.stays {
+    invariant every state: State {
+      every at: Moment {
+        at > timeline.closing
+          or present(by_state, state, at)
+            == present(old by_state, state, at)
+              + if any done in 0..i {
+                timeline.stays[done].state == state and timeline.stays[done].covers(at)
+              } {
+                1
+              } else {
+                0
+              }
+      }
+    }
+
+    prove every at: Moment {
+      every done in 0..i { not (timeline.stays[done].covers(at) and stay.covers(at)) }
+    }
+
+    by_state.get_or_insert(stay.state, Traffic {}).add(stay)
+  }
+}
+
+fn Traffic.add<State: Key + Copy + Owned>(edit self, stay: Stay<State>) {
+  claim every at: Moment {
+    if stay.is_finished() or at <= stay.end.moment() {
+      @present(at) == (old self).present(at) + if stay.covers(at) { 1 } else { 0 }
+    }
+  }
+
+  @entries.push(stay.since)
+  if stay.end is :finished(left) { @exits.push(left) }
+}
+
+fn Traffic.sort(edit self) {
+  claim @is_sorted()
+  claim every at: Moment { @present(at) == (old self).present(at) }
+
+  @entries.sort_by_int(at => at.micros())
+  @exits.sort_by_int(at => at.micros())
+}
+
+fn head_count<State: Key + Copy + Owned>(
+  traffic: Map<State, Traffic>,
+  at: Moment,
+) -> HeadCount<State> {
+  proved require every _, each in traffic { each.is_sorted() }
+  claim result.at == at
+  claim every state: State { result.in_state(state) == present(traffic, state, at) }
+
+  var by_state = Map<State, Int>()
+  for state, each in traffic {
+    by_state[state] = count_up_to(each.entries, at) - count_up_to(each.exits, at)
+  }
+
+  HeadCount { at, by_state }
+}
+
+fn count_up_to(moments: [Moment], at: Moment) -> Size {
+  proved require is_rising(moments)
+  claim result == moments.count(moment => moment <= at)
+
+  moments.partition_point(moment => moment <= at)
+}
+
+spec fn is_rising(moments: [Moment]) -> Bool {
+  every later in 0..moments.size {
+    every earlier in 0..later { moments[earlier] <= moments[later] }
+  }
+}
+
+spec fn Traffic.is_sorted(self) -> Bool { is_rising(@entries) and is_rising(@exits) }
+
+// How many subjects had entered by a moment, and not yet left.
+spec fn Traffic.present(self, at: Moment) -> Int {
+  @entries.count(moment => moment <= at) - @exits.count(moment => moment <= at)
+}
+
+spec fn present<State: Key + Copy + Owned>(
+  by_state: Map<State, Traffic>,
+  state: State,
+  at: Moment,
+) -> Int {
+  if by_state.get(state) is some(traffic) { traffic.present(at) } else { 0 }
+}
