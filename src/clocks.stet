@@ -1,0 +1,90 @@
+// Clocks that run only while a subject is in certain states.
+
+part of dwell
+
+// Use `Limit.of` for a Duration that comes from outside.
+pub type Limit = Duration where it >= 0s
+
+// A clock pauses in any other state, and carries on from where it was. It's never reset.
+pub data StateClock<State: Key + Copy + Owned> { runs_in: List<State>, limit: Limit }
+
+// What a clock shows at the closing time. `elapsed` keeps counting after the limit is reached.
+pub data Reading { elapsed: Duration, status: ClockStatus }
+
+pub type ClockStatus =
+  // The first moment at which the clock showed its limit. For a limit of 0s, that's when it first
+  // ran.
+  | reached(Moment)
+  // These two hold the time that's left before the limit.
+  | running(Duration)
+  | paused(Duration)
+
+pub fn Timeline.read_clock(self, clock: StateClock<State>) -> Reading {
+  claim clock.is_right(result, self)
+
+  var elapsed = 0s, reached: Moment? = none
+  for i, stay in @stays {
+    invariant 0 <= elapsed.micros() <= @boundary(i).micros() - @started().micros()
+    invariant every at: Moment { clock.micros_by(at, @stays[..i]) <= elapsed.micros() }
+    invariant every at: Moment {
+      if at >= @boundary(i) { clock.micros_by(at, @stays[..i]) == elapsed.micros() }
+    }
+
+    invariant if reached is some(at) {
+      at <= @boundary(i) and clock.is_reached_at(at, @stays[..i])
+    } else {
+      elapsed < clock.limit or elapsed == 0s
+    }
+
+    if not clock.runs_in.has(stay.state) { continue }
+    left = clock.limit - elapsed
+    if reached is none and stay.elapsed() >= left { reached = stay.since + left }
+    elapsed += stay.elapsed()
+  }
+
+  if reached is some(at) { return Reading { elapsed, status: :reached(at) } }
+  left = clock.limit - elapsed
+  is_running = clock.runs_in.has(@current().state)
+  Reading { elapsed, status: if is_running { :running(left) } else { :paused(left) } }
+}
+
+// Reads the clock of every subject that had started by the closing time.
+pub fn History.read_clocks(self, clock: StateClock<State>) -> Map<Subject, Reading> {
+  claim every subject, _ in result { @timelines.has(subject) }
+  claim every subject, timeline in @timelines {
+    result.get(subject) is some(reading) and clock.is_right(reading, timeline)
+  }
+
+  var readings = Map<Subject, Reading>()
+  for subject, timeline in @timelines { readings[subject] = timeline.read_clock(clock) }
+  readings
+}
+
+spec fn StateClock.is_right(self, reading: Reading, timeline: Timeline<State>) -> Bool {
+  reading.elapsed.micros() == @micros_by(timeline.closing, timeline.stays)
+    and match reading.status {
+      :reached(at) => at <= timeline.closing and @is_reached_at(at, timeline.stays)
+      :running(left) | :paused(left) => left.micros() == @limit.micros() - reading.elapsed.micros()
+        and (left > 0s or reading.elapsed == 0s)
+        and (reading.status is :running(_)) == @runs_in.has(timeline.current().state)
+    }
+}
+
+// The clock shows its limit at this moment, and didn't before.
+spec fn StateClock.is_reached_at(self, at: Moment, stays: [Stay<State>]) -> Bool {
+  @micros_by(at, stays) == @limit.micros() and every earlier: Moment {
+    if earlier < at and @limit > 0s { @micros_by(earlier, stays) < @limit.micros() }
+  }
+}
+
+// How much of the time before a moment was spent in the clock's states.
+spec fn StateClock.micros_by(self, at: Moment, stays: [Stay<State>]) -> Int {
+  stays.sum(stay => if @runs_in.has(stay.state) { stay.micros_before(at) } else { 0 })
+}
+
+spec fn Stay.micros_before(self, at: Moment) -> Int {
+  max(min(at.micros(), @end.moment().micros()) - @since.micros(), 0)
+}
+
+// The moment at which the first `count` stays end.
+spec fn Timeline.boundary(self, count: Int) -> Moment { @stays.get(count)?.since else @closing }
