@@ -1,0 +1,197 @@
+// Compares the package with a slow model that lives through a short day one hour at a time. There
+// are few subjects, states and hours, so that changes often collide.
+
+import dwell { Anomaly, Change, ClockStatus, History, Policy, Reading, StateClock }
+import ../src/helpers { hour }
+
+type Who = ann | bob
+type State = open | held | done
+type Hour = Int where 0 <= it <= 7
+data Row { who: Who, at: Hour, state: State, previous: State? }
+
+fn build(rows: [Row], closing: Hour, policy: Policy<State>) -> History<Who, State> {
+  changes = rows.map(row => Change {
+    subject: row.who,
+    at: hour(row.at),
+    state: row.state,
+    previous: row.previous,
+  })
+
+  History.new(changes, hour(closing), policy)
+}
+
+// One subject's state at each hour up to the closing time, and what was odd about its rows.
+data Day { states: List<State?> = [], anomalies: List<Anomaly<State>> = [] }
+
+fn live(who: Who, rows: [Row], closing: Hour, policy: Policy<State>) -> Day {
+  var day = Day {}, state: State? = none
+  for now in 0..=closing {
+    before = state
+    var moved_by: Size? = none
+    for change in queue(who, now, rows, policy) {
+      row = rows[change]
+      if moved_by is some(first) and state == row.state {
+        day.anomalies.push(Anomaly { change, reason: :duplicate_of(first) })
+        continue
+      }
+
+      if state is some(actual) and row.previous is not none and row.previous != actual {
+        if policy.contradictory is :skip {
+          day.anomalies.push(Anomaly { change, reason: :contradiction_skipped(actual) })
+          continue
+        }
+
+        day.anomalies.push(Anomaly { change, reason: :contradiction_applied(actual) })
+      }
+
+      if moved_by is some(loser) {
+        day.anomalies.push(Anomaly { change: loser, reason: :superseded_by(change) })
+      }
+
+      state = row.state
+      moved_by = if state == before { none } else { change }
+      if state == before {
+        day.anomalies.push(Anomaly { change, reason: :already_in_state })
+      }
+    }
+
+    day.states.push(state)
+  }
+
+  for change, row in rows {
+    if row.who == who and row.at > closing {
+      day.anomalies.push(Anomaly { change, reason: :after_closing })
+    }
+  }
+
+  day
+}
+
+// The positions of a subject's rows at one hour, in the policy's order.
+fn queue(who: Who, now: Int, rows: [Row], policy: Policy<State>) -> List<Size> {
+  listed =
+    List.filled_by(rows.size, i => Size(i)).filter(i => rows[i].who == who and rows[i].at == now)
+  match policy.simultaneous {
+    :in_list_order => listed
+    :in_reverse_list_order => listed.reversed()
+    :in_state_order(states) => {
+      var ordered = listed.filter(i => not states.has(rows[i].state))
+      for state in states {
+        for i in listed {
+          if rows[i].state == state { _ = ordered.push_unique(i) }
+        }
+      }
+
+      ordered
+    }
+  }
+}
+
+data Run { state: State, since: Int, hours: Int, visit: Int, is_finished: Bool }
+
+fn Day.runs(self) -> List<Run> {
+  var runs = List<Run>()
+  for now, known in @states {
+    state = known else continue
+    if edit runs.last() is some(last) {
+      last.hours += 1
+      if last.state == state { continue }
+      last.is_finished = true
+    }
+
+    visit = 1 + runs.count(run => run.state == state)
+    runs.push(Run { state, since: now, hours: 0, visit, is_finished: false })
+  }
+
+  runs
+}
+
+fn Day.reading(self, runs_in: [State], limit: Int) -> Reading {
+  is_on = @states.map(known => known is some(state) and runs_in.has(state))
+  shown = List.filled_by(is_on.size, now => is_on[..now].count(on => on))
+  elapsed = shown[shown.size - 1]
+  reached = if limit == 0 { is_on.find(true) } else { shown.find(limit) }
+  left = (limit - elapsed) * 1h
+  status: ClockStatus = match reached {
+    some(at) => :reached(hour(at))
+    none => if is_on.last() == true { :running(left) } else { :paused(left) }
+  }
+
+  Reading { elapsed: elapsed * 1h, status }
+}
+
+test "stays and anomalies match the model" (rows: [Row], closing: Hour, policy: Policy<State>) {
+  history = build(rows, closing, policy)
+  anomalies = Who.all.flat_map(who => live(who, rows, closing, policy).anomalies)
+  expect history.anomalies == anomalies.sorted_by(anomaly => anomaly.change)
+
+  for who in Who.all {
+    day = live(who, rows, closing, policy)
+    expect history.timelines.has(who) == not day.runs().is_empty()
+    timeline = history.timelines.get(who) else continue
+    for now, state in day.states { expect timeline.state_at(hour(now)) == state }
+    expect timeline.stays.map(
+      stay => (stay.state, stay.since, stay.elapsed(), stay.visit, stay.is_finished())
+    )
+      == day.runs()
+        .map(run => (run.state, hour(run.since), run.hours * 1h, run.visit, run.is_finished))
+  }
+}
+
+test "totals match the model" (rows: [Row], closing: Hour, policy: Policy<State>) {
+  runs = Who.all.flat_map(who => live(who, rows, closing, policy).runs())
+  by_state = build(rows, closing, policy).totals()
+  expect Set.of(by_state.keys()) == Set.of(runs.map(run => run.state))
+
+  for state, totals in by_state {
+    for (is_first, visits) in [(true, totals.first_visits), (false, totals.returns)] {
+      for (is_finished, tally) in [(true, visits.finished), (false, visits.in_progress)] {
+        alike = runs.filter(
+          run => run.state == state
+            and (run.visit == 1) == is_first
+            and run.is_finished == is_finished
+        )
+        expect tally.stays == alike.size and tally.time() == alike.sum(run => run.hours) * 1h
+      }
+    }
+  }
+}
+
+test "head counts match the model" (rows: [Row], closing: Hour, policy: Policy<State>) {
+  days = Who.all.map(who => live(who, rows, closing, policy))
+  for now, count in build(rows, closing, policy).head_counts(List.filled_by(closing + 1, hour)) {
+    for state in State.all {
+      expect count.in_state(state) == days.count(day => day.states[now] == state)
+    }
+
+    started = Who.all.count(who => rows.any(row => row.who == who and row.at <= now))
+    expect count.by_state.values().sum() == started
+  }
+}
+
+test "clocks match the model" (
+  rows: [Row],
+  closing: Hour,
+  policy: Policy<State>,
+  runs_in: List<State>,
+  limit: Hour,
+) {
+  for who, reading in build(rows, closing, policy)
+      .read_clocks(StateClock { runs_in, limit: limit * 1h }) {
+    expect reading == live(who, rows, closing, policy).reading(runs_in, limit)
+  }
+}
+
+test "a later closing time doesn't rewrite the past" (
+  rows: [Row],
+  closing: Hour,
+  policy: Policy<State>,
+) {
+  later = build(rows, 7, policy)
+  for who, timeline in build(rows, closing, policy).timelines {
+    for i, stay in timeline.stays {
+      again = later.timelines[who].stays[i]
+      expect if stay.is_finished() { again == stay } else { again.change == stay.change }
+    }
+  }
+}
