@@ -1,0 +1,48 @@
+// Runs a million changes through every call, in shapes that would show work that grows too fast.
+
+import dwell { Change, History, Policy, StateClock }
+
+const size = 1_000_000
+
+data WrongAnswer { about: Text }
+
+fn main() {
+  run("many short trails", subjects: 200_000, states: 7, moments: size)
+  run("one long trail", subjects: 1, states: 7, moments: size)
+  run("all at one moment", subjects: 1, states: 7, moments: 1)
+  run("a thousand states", subjects: 1000, states: 1009, moments: size)
+}
+
+fn run(shape: Str, subjects: Int, states: Int, moments: Int) {
+  // Stepping by a prime puts the changes out of order.
+  changes = List.filled_by(size, i => Change {
+    subject: i % subjects,
+    at: minute(i * 7919 % moments),
+    state: i % states,
+  })
+
+  closing = minute(size)
+  start = Clock.monotonic()
+
+  history = History.new(changes, closing, Policy<Int> {
+    simultaneous: :in_reverse_list_order,
+    contradictory: :apply,
+  })
+
+  tallies = history.totals().map((_, totals) => totals.all())
+  counts = history.head_counts(List.filled_by(1000, i => minute(size - i * 1000)))
+  readings = history.read_clocks(StateClock { runs_in: [0], limit: 4h })
+  Console.print("{shape}: {Clock.monotonic() - start}")
+
+  // No change here is listed twice, or both listed and kept.
+  if tallies.sum(tally => Int(tally.stays)) + history.anomalies.size != size {
+    fail WrongAnswer { about: "stays" }
+  }
+
+  if counts[0].by_state.values().sum() != subjects { fail WrongAnswer { about: "head counts" } }
+
+  on_clocks = readings.values().sum(reading => i128(reading.elapsed.micros()))
+  if on_clocks != history.totals()[0].all().micros { fail WrongAnswer { about: "clocks" } }
+}
+
+fn minute(n: Int) -> Moment { Moment.epoch() + n * 1m }
