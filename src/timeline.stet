@@ -26,10 +26,19 @@ pub data Stay<State: Key + Copy + Owned> {
 
 pub fn Stay.is_return(self) -> Bool { @visit > 1 }
 
-pub fn Stay.is_finished(self) -> Bool { @end is :finished(_) }
+pub fn Stay.is_finished(self) -> Bool {
+  claim result == (@end is not :in_progress(_))
+
+  @end is :finished(_)
+}
 
 // How long the stay lasted or, if it's in progress, how long it had lasted by the closing time.
-pub fn Stay.elapsed(self) -> Duration { @end.moment() - @since }
+pub fn Stay.elapsed(self) -> Duration {
+  claim @end is :finished(at) | :in_progress(at)
+    and result.micros() == at.micros() - @since.micros()
+
+  @end.moment() - @since
+}
 
 // At the moment of a change, the subject is already in its new state.
 pub spec fn Stay.covers(self, at: Moment) -> Bool {
@@ -120,7 +129,11 @@ spec fn Stay.is_started_by(self, move: Move<State>) -> Bool {
 pub fn Timeline.started(self) -> Moment { @stays[0].since }
 
 // The stay that's in progress at the closing time.
-pub fn Timeline.current(self) -> read Stay<State> { @stays[@stays.size - 1] }
+pub fn Timeline.current(self) -> read Stay<State> {
+  claim @stays.has(result) and result.end == :in_progress(@closing)
+
+  @stays[@stays.size - 1]
+}
 
 // The subject's state at a moment, or none if it hadn't started.
 pub fn Timeline.state_at(self, at: Moment) -> State? fails AfterClosing {
