@@ -30,6 +30,7 @@ fn use_every_call<T: Key + Copy + Owned>(
   history = History.new(changes, closing, policy)
   _ = (history.totals(), history.head_counts([closing]), history.read_clocks(clock))
   for _, timeline in history.timelines {
+    // Nothing here needs this lemma, but citing it has it proved for T.
     proof dwell.is_in_one_stay(timeline, closing)
     _ = (timeline.totals(), timeline.state_at(closing))
   }

@@ -86,7 +86,7 @@ fn add_traffic<State: Key + Copy + Owned>(
     every at: Moment {
       at > timeline.closing
         or present(by_state, state, at)
-          == present(old by_state, state, at) + if timeline.is_in(state, at) { 1 } else { 0 }
+          == present(old by_state, state, at) + heads_in(timeline.stays, state, at)
     }
   }
 
@@ -95,17 +95,11 @@ fn add_traffic<State: Key + Copy + Owned>(
       every at: Moment {
         at > timeline.closing
           or present(by_state, state, at)
-            == present(old by_state, state, at)
-              + if any done in 0..i {
-                timeline.stays[done].state == state and timeline.stays[done].covers(at)
-              } {
-                1
-              } else {
-                0
-              }
+            == present(old by_state, state, at) + heads_in(timeline.stays[..i], state, at)
       }
     }
 
+    // Stays never overlap, so this one can't count the subject a second time.
     prove every at: Moment {
       every done in 0..i { not (timeline.stays[done].covers(at) and stay.covers(at)) }
     }
@@ -154,6 +148,11 @@ fn count_up_to(moments: [Moment], at: Moment) -> Size {
   claim result == moments.count(moment => moment <= at)
 
   moments.partition_point(moment => moment <= at)
+}
+
+// What one subject's stays add to a state's head count.
+spec fn heads_in<State: Key + Copy + Owned>(stays: [Stay<State>], state: State, at: Moment) -> Int {
+  if stays.any(stay => stay.state == state and stay.covers(at)) { 1 } else { 0 }
 }
 
 spec fn is_rising(moments: [Moment]) -> Bool {

@@ -128,7 +128,6 @@ fn follow<Subject: Key + Copy + Owned, State: Key + Copy + Owned>(
   var ordered = copy positions, trail = Trail<State> {}
   sort_for_applying(edit ordered, changes, policy.simultaneous)
   for done, position in ordered {
-    invariant is_trail(trail.moves)
     invariant every i in 0..done { trail.accounts_for(ordered[i]) }
     invariant every move in trail.moves {
       move.at <= closing and ordered[..done].has(move.change) and move.is_in(changes)

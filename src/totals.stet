@@ -65,6 +65,7 @@ pub fn History.totals(self) -> Map<State, Totals> {
       kind.stays_in(totals) == @timelines.values()[..i].sum(timeline => kind.count(timeline.stays))
     }
 
+    // The time is also that of the timelines so far.
     invariant every kind: Kind<State> {
       kind.micros_in(totals)
         == @timelines.values()[..i].sum(timeline => kind.micros(timeline.stays))
