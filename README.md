@@ -1,2 +1,85 @@
 # dwell
-Turns lists of status changes into stays, revisits and head counts at any moment, with clocks that run only in the states that you choose.
+Turns lists of status changes into stays, revisits and head counts at any moment, with clocks that run only in the states that you choose. It suits support tickets, parcels, job applications and anything else that leaves such a trail. It reads no files and no system clock.
+
+Add it to a Stet program with `stet add DIR local/dwell`, where DIR is this folder.
+
+```stet
+import local/dwell { Change, History, Policy, StateClock }
+
+type Status = open | waiting | closed
+
+fn hour(n: Int) -> Moment { Moment.epoch() + n * 1h }
+
+test "a ticket that waited for its customer" {
+  changes: List<Change<Text, Status>> = [
+    Change { subject: "printer", at: hour(9), state: :open },
+    Change { subject: "printer", at: hour(11), state: :waiting },
+    Change { subject: "printer", at: hour(14), state: :open },
+  ]
+
+  policy = Policy<Status> { simultaneous: :in_list_order, contradictory: :apply }
+  history = History.new(changes, hour(17), policy)
+  expect history.anomalies.is_empty()
+
+  // Totals have only the states that someone stayed in.
+  open = try history.totals().get(:open)
+  expect open.first_visits.finished.time() == 2h
+  expect open.returns.in_progress.time() == 3h
+
+  expect history.head_counts([hour(12)])[0].in_state(:waiting) == 1
+
+  readings = history.read_clocks(StateClock { runs_in: [:open], limit: 4h })
+  expect readings.get("printer")?.status == :reached(hour(16))
+}
+```
+
+demo/main.stet is a whole program to start from. Subjects and states can be Texts, numbers, your own variants or any other owned key of a Map.
+
+## Calls
+| Call | What it gives |
+|-|-|
+| `History.new(changes, closing, policy)` | Every subject's stays up to the closing time. The changes may be in any order. |
+| `history.anomalies` | Each odd change, by its position in your list, with the reason. |
+| `history.timelines` | A Map from each started subject to its `Timeline`. |
+| `history.totals()`, `timeline.totals()` | For each state, its `first_visits` and `returns`, each split into `finished` and `in_progress`. `all()` adds up either level. |
+| `history.head_counts(moments)` | The number of subjects in every state at each moment. Each call sorts the stays, so ask for many moments at once. |
+| `history.read_clocks(clock)`, `timeline.read_clock(clock)` | The time on the clock at closing, and `:reached(moment)`, `:running(left)` or `:paused(left)`. |
+| `timeline.stays`, `current()`, `started()` | Its stays, oldest first, the last of them, and when the first began. A stay has a `state`, `since`, `visit` number, `elapsed()` and an `end` that's `:finished(moment)` or `:in_progress(closing)`. |
+| `timeline.state_at(moment)` | The state then, or none before the first change. |
+
+A total is a `Tally`, with `stays`, exact `micros`, `hours()` and `mean()`. Its `time()` is a Duration, or none past a Duration's 36,000 years, which many subjects together can reach.
+
+At the moment of a change, a subject is in its new state. That goes for the closing time too. Asking about a later moment fails with `AfterClosing`.
+
+## The policy
+A subject's changes are applied oldest first. Those at the same moment are applied one after another, and only the state that they end in gets a stay. `simultaneous` gives their order:
+- `:in_list_order` suits a log that's written oldest first.
+- `:in_reverse_list_order` suits an export that's newest first.
+- `:in_state_order([:open, :waiting, :closed])` follows your workflow. States that you leave out go first, and any ties that remain go in list order.
+
+A change may name the state that it came from, as `previous`. If the subject was in another state, the change is a contradiction. `contradictory` says what happens then:
+- `:apply` believes the new state, which suits a log with gaps.
+- `:skip` leaves the subject where it was, which suits a log with stale writes. After a real gap, it goes on skipping until a change agrees with that state or has no `previous`.
+
+| An anomaly's reason | What happened to the change |
+|-|-|
+| `:after_closing` | It was left out, being later than the closing time. |
+| `:superseded_by(position)` | That change moved the subject on at the same moment. |
+| `:duplicate_of(position)` | That change had just entered the same state at the same moment. |
+| `:already_in_state` | The subject had been in that state since an earlier moment, and its stay goes on. |
+| `:contradiction_applied(state)` | The subject was in this state, and not in `previous`. The change may be listed again, as superseded or already in its state. |
+| `:contradiction_skipped(state)` | The same, and the change was left out. |
+
+## What's proved
+- A subject's stays add up exactly to the time from its first change to the closing time.
+- At any moment up to the closing time, each started subject is in exactly one stay. `state_at` gives that stay's state, and a state's head count is the number of subjects in it.
+- A subject's last stay is in progress, and every other one finished when the next began.
+- Every change starts a stay or is listed, and every stay has the subject, moment and state of a change that you gave.
+- A stay's visit number counts the subject's stays in that state so far. Each of a state's four tallies has exactly the number and the time of its kind of stay, so a stay in progress is never totaled as finished.
+- A clock shows exactly the time spent in its states. A limit above zero is reported as reached exactly when it was, at the first moment that the clock showed it.
+
+The proofs are checked with subjects and states that are both Ints or both Texts, and they rely on what Stet's own library says of itself.
+
+Which change wins under each policy, and which anomalies are listed, are only tested, by examples and against a slow model. So are a limit of zero, and which states appear as keys in totals and head counts. `all()`, `time()`, `hours()` and `mean()` are tested by examples.
+
+test/large.stet runs a million changes through a history, its totals, a thousand head counts and a clock. That took under half a second and 140 MB when it was measured.
