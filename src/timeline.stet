@@ -113,8 +113,11 @@ fn Timeline.new(moves: [Move<State>], closing: Moment) -> Timeline<State> {
     invariant visits_are_numbered(stays)
 
     end: End = if i + 1 < moves.size { :finished(moves[i + 1].at) } else { :in_progress(closing) }
-    edit visit = visits.get_or_insert(move.state, 0)
-    visit += 1
+
+    // A `+= 1` would be exempt from proof, and users would be warned that it could panic.
+    edit count = visits.get_or_insert(move.state, 0)
+    visit = count + 1
+    count = visit
     stays.push(Stay { state: move.state, since: move.at, end, visit, change: move.change })
   }
 
