@@ -129,7 +129,12 @@ spec fn Stay.is_started_by(self, move: Move<State>) -> Bool {
 }
 
 // The moment of the subject's first change.
-pub fn Timeline.started(self) -> Moment { @stays[0].since }
+pub fn Timeline.started(self) -> Moment {
+  claim any stay in @stays { stay.since == result }
+  claim every stay in @stays { result <= stay.since }
+
+  @stays[0].since
+}
 
 // The stay that's in progress at the closing time.
 pub fn Timeline.current(self) -> read Stay<State> {

@@ -15,16 +15,27 @@ pub type Tally {
   claim 0 <= @micros <= @stays * longest_stay_micros
 
 // The time in all, or none if it's too long for a Duration.
-pub fn Tally.time(self) -> Duration? { Duration.checked_from_micros(try Int.of(@micros)) }
+pub fn Tally.time(self) -> Duration? {
+  claim if result is some(time) { time.micros() == @micros } else { @micros > 1 << 60 }
+
+  Duration.checked_from_micros(try Int.of(@micros))
+}
 
 pub fn Tally.hours(self) -> F64 { F64(@micros) / F64(1h.micros()) }
 
 // The mean time of a stay, rounded down to a microsecond, or none if there are no stays.
 pub fn Tally.mean(self) -> Duration? {
+  claim (result is none) == (@stays == 0)
+  claim if result is some(mean) {
+    mean.micros() * @stays <= @micros < (mean.micros() + 1) * @stays
+  }
+
   if @stays == 0 { none } else { Int(@micros / @stays) * 1us }
 }
 
 pub fn Tally.plus(self, other: Tally) -> Tally {
+  claim result.stays == @stays + other.stays and result.micros == @micros + other.micros
+
   stays = Size.of(@stays + other.stays) else panic("there are more stays than memory could hold")
   Tally { stays, micros: @micros + other.micros }
 }
@@ -32,12 +43,29 @@ pub fn Tally.plus(self, other: Tally) -> Tally {
 // Stays in progress are kept apart, since their lengths aren't known yet.
 pub data Visits { finished: Tally = Tally {}, in_progress: Tally = Tally {} }
 
-pub fn Visits.all(self) -> Tally { @finished.plus(@in_progress) }
+pub fn Visits.all(self) -> Tally {
+  claim result.stays == @finished.stays + @in_progress.stays
+  claim result.micros == @finished.micros + @in_progress.micros
+
+  @finished.plus(@in_progress)
+}
 
 // The stays in one state.
 pub data Totals { first_visits: Visits = Visits {}, returns: Visits = Visits {} }
 
-pub fn Totals.all(self) -> Tally { @first_visits.all().plus(@returns.all()) }
+pub fn Totals.all(self) -> Tally {
+  spec parts = [
+    @first_visits.finished,
+    @first_visits.in_progress,
+    @returns.finished,
+    @returns.in_progress,
+  ]
+
+  claim result.stays == parts.sum(tally => tally.stays)
+  claim result.micros == parts.sum(tally => tally.micros)
+
+  @first_visits.all().plus(@returns.all())
+}
 
 // The totals for each state that this subject has stayed in.
 pub fn Timeline.totals(self) -> Map<State, Totals> {
