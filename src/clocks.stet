@@ -33,7 +33,7 @@ pub fn Timeline.read_clock(self, clock: StateClock<State>) -> Reading {
     invariant if reached is some(at) {
       at <= @boundary(i) and clock.is_reached_at(at, @stays[..i])
     } else {
-      elapsed < clock.limit or elapsed == 0s
+      elapsed < clock.limit or (elapsed == 0s and clock.never_runs(@stays[..i]))
     }
 
     if not clock.runs_in.has(stay.state) { continue }
@@ -65,16 +65,32 @@ spec fn StateClock.is_right(self, reading: Reading, timeline: Timeline<State>) -
     and match reading.status {
       :reached(at) => at <= timeline.closing and @is_reached_at(at, timeline.stays)
       :running(left) | :paused(left) => left.micros() == @limit.micros() - reading.elapsed.micros()
-        and (left > 0s or reading.elapsed == 0s)
+        and (left > 0s or (reading.elapsed == 0s and @never_runs(timeline.stays)))
         and (reading.status is :running(_)) == @runs_in.has(timeline.current().state)
     }
 }
 
-// The clock shows its limit at this moment, and didn't before.
+// The clock shows its limit at this moment, and didn't before. Every clock shows zero until it
+// runs, so that limit is reached when it first does.
 spec fn StateClock.is_reached_at(self, at: Moment, stays: [Stay<State>]) -> Bool {
-  @micros_by(at, stays) == @limit.micros() and every earlier: Moment {
-    if earlier < at and @limit > 0s { @micros_by(earlier, stays) < @limit.micros() }
+  @micros_by(at, stays) == @limit.micros()
+    and if @limit > 0s {
+      every earlier: Moment {
+        if earlier < at { @micros_by(earlier, stays) < @limit.micros() }
+      }
+    } else {
+      @first_runs_at(at, stays)
+    }
+}
+
+spec fn StateClock.first_runs_at(self, at: Moment, stays: [Stay<State>]) -> Bool {
+  (any stay in stays { @runs_in.has(stay.state) and stay.since == at }) and every stay in stays {
+    if @runs_in.has(stay.state) { at <= stay.since }
   }
+}
+
+spec fn StateClock.never_runs(self, stays: [Stay<State>]) -> Bool {
+  every stay in stays { not @runs_in.has(stay.state) }
 }
 
 // How much of the time before a moment was spent in the clock's states.

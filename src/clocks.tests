@@ -39,6 +39,12 @@ test "a limit of zero is reached when the clock first runs" {
   expect reading(["lost"], 0s).status == :paused(0s)
 }
 
+test "a limit of zero is reached by a stay that begins at the closing time" {
+  timeline = history_of([("a", 0, "open"), ("a", 9, "held")], closing: 9).timelines["a"]
+  expect timeline.read_clock(StateClock { runs_in: ["held"], limit: 0s })
+    == Reading { elapsed: 0s, status: :reached(hour(9)) }
+}
+
 test "a limit can't be negative" { expect Limit.of(-1us) is none }
 
 test "each subject has a clock of its own" {
