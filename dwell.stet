@@ -3,6 +3,6 @@
 
 pub module
 
-part src/changes, src/clocks, src/head_counts, src/history, src/timeline, src/totals
+part src/changes, src/clocks, src/head_counts, src/history, src/order, src/timeline, src/totals
 
 must only panic explicitly

@@ -51,12 +51,18 @@ pub fn Timeline.read_clock(self, clock: StateClock<State>) -> Reading {
 // Reads the clock of every subject that had started by the closing time.
 pub fn History.read_clocks(self, clock: StateClock<State>) -> Map<Subject, Reading> {
   claim every subject, _ in result { @timelines.has(subject) }
+  claim result.keys() == @timelines.keys()
   claim every subject, timeline in @timelines {
     result.get(subject) is some(reading) and clock.is_right(reading, timeline)
   }
 
   var readings = Map<Subject, Reading>()
-  for subject, timeline in @timelines { readings[subject] = timeline.read_clock(clock) }
+  for subject, timeline in @timelines {
+    invariant readings.keys() == @timelines.keys()[..@timelines.size - _rest.size()]
+
+    readings[subject] = timeline.read_clock(clock)
+  }
+
   readings
 }
 

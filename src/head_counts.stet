@@ -26,6 +26,12 @@ pub fn History.head_counts(self, moments: [Moment]) -> List<HeadCount<State>> fa
     }
   }
 
+  claim if succeeds {
+    every count in result {
+      count.by_state.keys() == states_in_order(@timelines.values())
+    }
+  }
+
   if moments.first_where(at => at > @closing) is some(at) {
     fail AfterClosing { at, closing: @closing }
   }
@@ -43,6 +49,7 @@ data Traffic { entries: List<Moment> = [], exits: List<Moment> = [] }
 
 fn History.traffic(self) -> Map<State, Traffic> {
   claim every _, traffic in result { traffic.is_sorted() }
+  claim result.keys() == states_in_order(@timelines.values())
   claim every state: State {
     every at: Moment {
       at > @closing
@@ -53,6 +60,7 @@ fn History.traffic(self) -> Map<State, Traffic> {
 
   var by_state = Map<State, Traffic>()
   for i in 0..@timelines.size {
+    invariant by_state.keys() == states_in_order(@timelines.values()[..i])
     invariant every state: State {
       every at: Moment {
         at > @closing
@@ -66,7 +74,7 @@ fn History.traffic(self) -> Map<State, Traffic> {
 
   spec unsorted = by_state
   for i in 0..by_state.size {
-    invariant by_state.size == unsorted.size
+    invariant by_state.size == unsorted.size and by_state.keys() == unsorted.keys()
     invariant every done in 0..i { by_state.value_at(done).is_sorted() }
     invariant every state: State {
       every at: Moment { present(by_state, state, at) == present(unsorted, state, at) }
@@ -90,7 +98,10 @@ fn add_traffic<State: Key + Copy + Owned>(
     }
   }
 
+  claim by_state.keys() == with_states((old by_state).keys(), timeline.stays)
+
   for i, stay in timeline.stays {
+    invariant by_state.keys() == with_states((old by_state).keys(), timeline.stays[..i])
     invariant every state: State {
       every at: Moment {
         at > timeline.closing
@@ -132,11 +143,13 @@ fn head_count<State: Key + Copy + Owned>(
   at: Moment,
 ) -> HeadCount<State> {
   proved require every _, each in traffic { each.is_sorted() }
-  claim result.at == at
+  claim result.at == at and result.by_state.keys() == traffic.keys()
   claim every state: State { result.in_state(state) == present(traffic, state, at) }
 
   var by_state = Map<State, Int>()
   for state, each in traffic {
+    invariant by_state.keys() == traffic.keys()[..traffic.size - _rest.size()]
+
     by_state[state] = count_up_to(each.entries, at) - count_up_to(each.exits, at)
   }
 

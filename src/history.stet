@@ -36,6 +36,10 @@ pub fn History.new(
         and timeline.has_stay_from(position))
   }
 
+  claim result.timelines.keys()
+    == subjects_in_order(changes).filter(subject => has_started(subject, changes, closing))
+  claim result.anomalies.sorted((a, b) => a.change < b.change)
+
   groups = positions_by_subject(changes)
   var timelines = Map<Subject, Timeline<State>>(), anomalies = List<Anomaly<State>>()
   for subject, positions in groups {
@@ -54,6 +58,9 @@ pub fn History.new(
         or is_listed(anomalies, position)
         or (timelines.get(change.subject) is some(timeline) and timeline.has_stay_from(position))
     }
+
+    invariant timelines.keys() == groups.keys()[..groups.size - _rest.size()]
+      .filter(done => has_started(done, changes, closing))
 
     trail = follow(positions, changes, closing, policy)
     spec earlier = anomalies
@@ -93,8 +100,11 @@ fn positions_by_subject<Subject: Key + Copy + Owned, State: Key + Copy + Owned>(
     }
   }
 
+  claim result.keys() == subjects_in_order(changes)
+
   var groups = Map<Subject, List<Size>>()
   for position, change in changes {
+    invariant groups.keys() == subjects_in_order(changes[..position])
     invariant every done in 0..position {
       groups.get(changes[done].subject) is some(positions) and positions.has(done)
     }
@@ -147,6 +157,14 @@ fn follow<Subject: Key + Copy + Owned, State: Key + Copy + Owned>(
   }
 
   trail
+}
+
+spec fn has_started<Subject: Key + Copy + Owned, State: Key + Copy + Owned>(
+  subject: Subject,
+  changes: [Change<Subject, State>],
+  closing: Moment,
+) -> Bool {
+  any change in changes { change.subject == subject and change.at <= closing }
 }
 
 spec fn Move.is_in<State: Key + Copy + Owned, Subject: Key + Copy + Owned>(

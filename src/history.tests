@@ -17,6 +17,18 @@ test "changes are sorted out by subject and by time" {
     == [Stay { state: "open", since: hour(5), end: :in_progress(hour(9)), visit: 1, change: 1 }]
 }
 
+test "subjects come as the list first names them, and states as their stays first have them" {
+  history = history_of(
+    [("c", 10, "open"), ("b", 10, "lost"), ("a", 1, "open"), ("b", 5, "done"), ("b", 4, "held")],
+    closing: 9,
+  )
+
+  expect history.timelines.keys() == ["b", "a"]
+  expect history.read_clocks(StateClock { runs_in: [], limit: 1h }).keys() == ["b", "a"]
+  expect history.totals().keys() == ["held", "done", "open"]
+  expect history.head_counts([hour(0)])[0].by_state.keys() == ["held", "done", "open"]
+}
+
 test "a change after the closing time finishes no stay and starts no subject" {
   history = history_of([("a", 1, "open"), ("a", 10, "done"), ("b", 9_000_000, "open")], closing: 9)
   expect history.timelines.keys() == ["a"]

@@ -71,6 +71,7 @@ pub fn Totals.all(self) -> Tally {
 pub fn Timeline.totals(self) -> Map<State, Totals> {
   claim every kind: Kind<State> { kind.stays_in(result) == kind.count(@stays) }
   claim every kind: Kind<State> { kind.micros_in(result) == kind.micros(@stays) }
+  claim result.keys() == with_states([], @stays)
 
   var totals = Map<State, Totals>()
   add_stays(edit totals, @stays)
@@ -87,8 +88,11 @@ pub fn History.totals(self) -> Map<State, Totals> {
     kind.micros_in(result) == @timelines.values().sum(timeline => kind.micros(timeline.stays))
   }
 
+  claim result.keys() == states_in_order(@timelines.values())
+
   var totals = Map<State, Totals>()
   for i in 0..@timelines.size {
+    invariant totals.keys() == states_in_order(@timelines.values()[..i])
     invariant every kind: Kind<State> {
       kind.stays_in(totals) == @timelines.values()[..i].sum(timeline => kind.count(timeline.stays))
     }
@@ -114,7 +118,10 @@ fn add_stays<State: Key + Copy + Owned>(edit totals: Map<State, Totals>, stays: 
     kind.micros_in(totals) == kind.micros_in(old totals) + kind.micros(stays)
   }
 
+  claim totals.keys() == with_states((old totals).keys(), stays)
+
   for i, stay in stays {
+    invariant totals.keys() == with_states((old totals).keys(), stays[..i])
     invariant every kind: Kind<State> {
       kind.stays_in(totals) == kind.stays_in(old totals) + kind.count(stays[..i])
     }
