@@ -65,7 +65,7 @@ A change may name the state that it came from, as `previous`. If the subject was
 |-|-|
 | `:after_closing` | It was left out, being later than the closing time. |
 | `:superseded_by(position)` | That change moved the subject on at the same moment. |
-| `:duplicate_of(position)` | That change had just entered the same state at the same moment. |
+| `:duplicate_of(position)` | That change had just entered the same state at the same moment. This one was left out, and isn't a contradiction, whatever its `previous` says. |
 | `:already_in_state` | The subject had been in that state since an earlier moment, and its stay goes on. |
 | `:contradiction_applied(state)` | The subject was in this state, and not in `previous`. The change may be listed again, as superseded or already in its state. |
 | `:contradiction_skipped(state)` | The same, and the change was left out. |

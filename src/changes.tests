@@ -7,6 +7,7 @@ fn trail_of(steps: [(Int, Str?, Str)], contradictory: Contradictory = :apply) ->
     trail.apply(Move { at: hour(at), state, change }, previous, contradictory)
   }
 
+  trail.settle()
   trail
 }
 
@@ -43,6 +44,25 @@ test "leaving and coming back at one moment doesn't break a stay" {
   expect trail.kept() == [0]
   expect trail.anomalies == [
     Anomaly { change: 1, reason: :superseded_by(2) },
+    Anomaly { change: 2, reason: :already_in_state },
+  ]
+}
+
+test "a repeated state is superseded if the stay ends at that moment" {
+  trail = trail_of([(1, none, "open"), (2, none, "open"), (2, none, "done")])
+  expect trail.kept() == [0, 2]
+  expect trail.anomalies == [Anomaly { change: 1, reason: :superseded_by(2) }]
+}
+
+test "a change that comes back at once, and is delivered twice, doesn't contradict itself" {
+  trail = trail_of(
+    [(1, none, "open"), (2, "open", "held"), (2, "held", "open"), (2, "held", "open")],
+    each(:apply, :skip),
+  )
+  expect trail.kept() == [0]
+  expect trail.anomalies == [
+    Anomaly { change: 1, reason: :superseded_by(2) },
+    Anomaly { change: 3, reason: :duplicate_of(2) },
     Anomaly { change: 2, reason: :already_in_state },
   ]
 }

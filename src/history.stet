@@ -71,6 +71,7 @@ pub fn History.new(
       }
     }
 
+    prove has_started(subject, changes, closing) == not trail.moves.is_empty()
     if trail.moves.is_empty() { continue }
     timeline = Timeline.new(trail.moves, closing)
     prove timeline.comes_from(changes, subject)
@@ -143,8 +144,13 @@ fn follow<Subject: Key + Copy + Owned, State: Key + Copy + Owned>(
       move.at <= closing and ordered[..done].has(move.change) and move.is_in(changes)
     }
 
+    invariant if trail.latest is some(move) {
+      move.at <= closing and ordered[..done].has(move.change) and move.is_in(changes)
+    }
+
+    invariant trail.is_in_order()
     invariant if done > 0 and changes[ordered[0]].at <= closing {
-      trail.moves.size > 0 and trail.moves[0].at == changes[ordered[0]].at
+      trail.started() == changes[ordered[0]].at
     }
 
     change = changes[position]
@@ -156,6 +162,7 @@ fn follow<Subject: Key + Copy + Owned, State: Key + Copy + Owned>(
     }
   }
 
+  trail.settle()
   trail
 }
 

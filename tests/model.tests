@@ -1,24 +1,8 @@
-// Compares the package with a slow model that lives through a short day one hour at a time. There
-// are few subjects, states and hours, so that changes often collide.
+// Compares the package with a slow model that lives through a short day one hour at a time.
 
-import dwell { Anomaly, Change, ClockStatus, History, Policy, Reading, StateClock }
+import dwell { Anomaly, ClockStatus, Policy, Reading, StateClock }
 import ../src/helpers { hour }
-
-type Who = ann | bob
-type State = open | held | done
-type Hour = Int where 0 <= it <= 7
-data Row { who: Who, at: Hour, state: State, previous: State? }
-
-fn build(rows: [Row], closing: Hour, policy: Policy<State>) -> History<Who, State> {
-  changes = rows.map(row => Change {
-    subject: row.who,
-    at: hour(row.at),
-    state: row.state,
-    previous: row.previous,
-  })
-
-  History.new(changes, hour(closing), policy)
-}
+import ./rows { Hour, Row, State, Who, build }
 
 // One subject's state at each hour up to the closing time, and what was odd about its rows.
 data Day { states: List<State?> = [], anomalies: List<Anomaly<State>> = [] }
@@ -49,10 +33,11 @@ fn live(who: Who, rows: [Row], closing: Hour, policy: Policy<State>) -> Day {
       }
 
       state = row.state
-      moved_by = if state == before { none } else { change }
-      if state == before {
-        day.anomalies.push(Anomaly { change, reason: :already_in_state })
-      }
+      moved_by = change
+    }
+
+    if moved_by is some(change) and state == before {
+      day.anomalies.push(Anomaly { change, reason: :already_in_state })
     }
 
     day.states.push(state)
