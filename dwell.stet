@@ -3,6 +3,9 @@
 
 pub module
 
-part src/changes, src/clocks, src/head_counts, src/history, src/order, src/timeline, src/totals
+part src/changes, src/clocks, src/head_counts, src/history, src/timeline, src/totals
+
+// These have no code that runs.
+part src/order, src/rules, proofs/rules
 
 must only panic explicitly

@@ -52,6 +52,13 @@ fn sort_for_applying<Subject: Key + Copy + Owned, State: Key + Copy + Owned>(
   proved require every position in positions { position < changes.size }
   claim is_permutation(positions, old positions)
   claim is_oldest_first(positions, changes)
+  claim if (old positions).all_distinct(position => position) {
+    every later in 0..positions.size {
+      every earlier in 0..later {
+        simultaneous.puts_first(positions[earlier], positions[later], changes)
+      }
+    }
+  }
 
   positions.sort_by(position => {
     change = changes[position]

@@ -17,7 +17,12 @@ pub fn History.new(
   closing: Moment,
   policy: Policy<State>,
 ) -> History<Subject, State> {
+  spec input = Input { changes, closing, policy }
+
   claim result.closing == closing
+
+  // The policy decides exactly which changes start a stay.
+  claim every subject, timeline in result.timelines { timeline.follows_policy(input, subject) }
 
   // A subject's timeline starts no later than any of its changes.
   claim every change in changes {
@@ -30,62 +35,93 @@ pub fn History.new(
   claim every subject, timeline in result.timelines { timeline.comes_from(changes, subject) }
 
   // No change vanishes.
-  claim every position, change in changes {
-    is_listed(result.anomalies, position)
-      or (result.timelines.get(change.subject) is some(timeline)
-        and timeline.has_stay_from(position))
-  }
+  claim every position, change in changes { result.accounts_for(position, change.subject) }
 
   claim result.timelines.keys()
     == subjects_in_order(changes).filter(subject => has_started(subject, changes, closing))
   claim result.anomalies.sorted((a, b) => a.change < b.change)
 
   groups = positions_by_subject(changes)
-  var timelines = Map<Subject, Timeline<State>>(), anomalies = List<Anomaly<State>>()
-  for subject, positions in groups {
-    invariant every done, timeline in timelines {
-      timeline.closing == closing and timeline.comes_from(changes, done)
-    }
-
-    invariant every change in changes {
-      if change.at <= closing and not _rest.has(change.subject) {
-        timelines.get(change.subject) is some(timeline) and timeline.started() <= change.at
-      }
-    }
-
+  var history = History<Subject, State> { closing, timelines: Map(), anomalies: [] }
+  for i in 0..groups.size {
+    invariant history.closing == closing
+    invariant history.timelines.keys()
+      == groups.keys()[..i].filter(done => has_started(done, changes, closing))
+    invariant every done, timeline in history.timelines { timeline.is_right(input, done) }
     invariant every position, change in changes {
-      _rest.has(change.subject)
-        or is_listed(anomalies, position)
-        or (timelines.get(change.subject) is some(timeline) and timeline.has_stay_from(position))
+      if groups.keys()[..i].has(change.subject) { history.accounts_for(position, change.subject) }
     }
 
-    invariant timelines.keys() == groups.keys()[..groups.size - _rest.size()]
-      .filter(done => has_started(done, changes, closing))
-
-    trail = follow(positions, changes, closing, policy)
-    spec earlier = anomalies
-    anomalies.extend(trail.anomalies)
-    prove every position: Int {
-      if is_listed(earlier, position) or is_listed(trail.anomalies, position) {
-        is_listed(anomalies, position)
-      }
-    }
-
-    prove has_started(subject, changes, closing) == not trail.moves.is_empty()
-    if trail.moves.is_empty() { continue }
-    timeline = Timeline.new(trail.moves, closing)
-    prove timeline.comes_from(changes, subject)
-    prove every move in trail.moves { timeline.has_stay_from(move.change) }
-    timelines[subject] = timeline
+    history.add_subject(groups.key_at(i), groups.value_at(i), changes, policy)
   }
 
-  spec unsorted = anomalies
-  anomalies.sort_by_int(anomaly => anomaly.change)
+  prove every subject, timeline in history.timelines {
+    timeline.comes_from(changes, subject)
+      and timeline.starts_first(changes, subject)
+      and timeline.follows_policy(input, subject)
+  } by {
+    unfold timeline.is_right(input, subject)
+  }
+
+  prove every change in changes {
+    if change.at <= closing { history.timelines.keys().has(change.subject) }
+  }
+
+  history.sort_anomalies()
+  history
+}
+
+fn History.sort_anomalies(edit self) {
+  claim every position: Int {
+    if is_listed(old @anomalies, position) { is_listed(@anomalies, position) }
+  }
+
+  @anomalies.sort_by_int(anomaly => anomaly.change)
+}
+
+fn History.add_subject(
+  edit self,
+  subject: Subject,
+  positions: [Size],
+  changes: [Change<Subject, State>],
+  policy: Policy<State>,
+) {
+  spec input = Input { changes, closing: old @closing, policy }
+
+  proved require input.is_group(positions, subject) and not @timelines.has(subject)
+  claim @timelines.keys()
+    == (old @timelines).keys()
+      + if has_started(subject, changes, @closing) { [subject] } else { [] }
+  claim every other: Subject {
+    other == subject or identical(@timelines.get(other), (old @timelines).get(other))
+  }
+
+  claim if @timelines.get(subject) is some(timeline) { timeline.is_right(input, subject) }
+  claim every position, change in changes {
+    if change.subject == subject or (old self).accounts_for(position, change.subject) {
+      @accounts_for(position, change.subject)
+    }
+  }
+
+  trail = follow(proof_only(subject), positions, changes, @closing, policy)
+  @anomalies.extend(trail.anomalies)
   prove every position: Int {
-    if is_listed(unsorted, position) { is_listed(anomalies, position) }
+    if is_listed(old @anomalies, position) or is_listed(trail.anomalies, position) {
+      is_listed(@anomalies, position)
+    }
   }
 
-  History { closing, timelines, anomalies }
+  if trail.moves.is_empty() { return }
+  timeline = Timeline.new(trail.moves, @closing)
+  prove timeline.comes_from(changes, subject)
+  prove timeline.starts_first(changes, subject)
+  prove every position: Int {
+    if trail.has_move(position) { timeline.has_stay_from(position) }
+  }
+
+  prove timeline.follows_policy(input, subject)
+  prove timeline.is_right(input, subject) by { unfold timeline.is_right(input, subject) }
+  @timelines[subject] = timeline
 }
 
 fn positions_by_subject<Subject: Key + Copy + Owned, State: Key + Copy + Owned>(
@@ -101,10 +137,15 @@ fn positions_by_subject<Subject: Key + Copy + Owned, State: Key + Copy + Owned>(
     }
   }
 
+  claim every _, positions in result { positions.all_distinct(position => position) }
   claim result.keys() == subjects_in_order(changes)
 
   var groups = Map<Subject, List<Size>>()
   for position, change in changes {
+    invariant every _, positions in groups {
+      positions.all_distinct(done => done) and every done in positions { done < position }
+    }
+
     invariant groups.keys() == subjects_in_order(changes[..position])
     invariant every done in 0..position {
       groups.get(changes[done].subject) is some(positions) and positions.has(done)
@@ -118,13 +159,22 @@ fn positions_by_subject<Subject: Key + Copy + Owned, State: Key + Copy + Owned>(
 
 // Applies the changes at these positions, which are all one subject's.
 fn follow<Subject: Key + Copy + Owned, State: Key + Copy + Owned>(
+  subject: ProofOnly<Subject>,
   positions: [Size],
   changes: [Change<Subject, State>],
   closing: Moment,
   policy: Policy<State>,
 ) -> Trail<State> {
-  proved require every position in positions { position < changes.size }
+  spec input = Input { changes, closing, policy }
+
+  proved require input.is_group(positions, subject)
+  claim every move in result.moves { input.starts_stay(move.change) }
+  claim every position in positions {
+    if input.starts_stay(position) { result.has_move(position) }
+  }
+
   claim is_trail(result.moves)
+  claim result.moves.is_empty() != has_started(subject, changes, closing)
   claim every position in positions { result.accounts_for(position) }
   claim every position in positions {
     if changes[position].at <= closing {
@@ -138,6 +188,8 @@ fn follow<Subject: Key + Copy + Owned, State: Key + Copy + Owned>(
 
   var ordered = copy positions, trail = Trail<State> {}
   sort_for_applying(edit ordered, changes, policy.simultaneous)
+  prove input.is_group(ordered, subject) and input.is_in_turn_order(ordered)
+  proof if ordered.size > 0 { neighbors_in_turn(input, ordered, subject, 0) }
   for done, position in ordered {
     invariant every i in 0..done { trail.accounts_for(ordered[i]) }
     invariant every move in trail.moves {
@@ -148,22 +200,53 @@ fn follow<Subject: Key + Copy + Owned, State: Key + Copy + Owned>(
       move.at <= closing and ordered[..done].has(move.change) and move.is_in(changes)
     }
 
-    invariant trail.is_in_order()
+    invariant trail.is_in_order() and trail.has_right_moves(input)
+    invariant if done < ordered.size { trail.latest?.change == input.applied_before(ordered[done]) }
+    invariant every i in 0..done {
+      if input.is_applied(ordered[i]) {
+        trail.latest is some(latest)
+          and (ordered[i] == latest.change or input.goes_before(ordered[i], latest.change))
+      }
+    }
+
     invariant if done > 0 and changes[ordered[0]].at <= closing {
       trail.started() == changes[ordered[0]].at
     }
 
-    change = changes[position]
-    if change.at > closing {
-      trail.list(position, :after_closing)
-    } else {
-      move = Move { at: change.at, state: change.state, change: position }
-      trail.apply(move, change.previous, policy.contradictory)
-    }
+    proof if done + 1 < ordered.size { neighbors_in_turn(input, ordered, subject, done + 1) }
+    trail.take_turn(position, changes, closing, policy)
   }
 
+  prove if trail.latest is some(latest) { input.wins(latest.change) }
   trail.settle()
   trail
+}
+
+fn Trail.take_turn<State: Key + Copy + Owned, Subject: Key + Copy + Owned>(
+  edit self,
+  position: Size,
+  changes: [Change<Subject, State>],
+  closing: Moment,
+  policy: Policy<State>,
+) {
+  spec input = Input { changes, closing, policy }
+
+  proved require position < changes.size and @is_in_order() and @has_right_moves(input)
+  proved require @latest?.change == input.applied_before(position)
+  claim @is_in_order() and @has_right_moves(input)
+  claim @latest?.change == if input.is_applied(position) { position } else { (old @latest)?.change }
+
+  proof if @latest is some(latest) and input.is_applied(position) {
+    next_decides(input, latest.change, position)
+  }
+
+  change = changes[position]
+  if change.at > closing {
+    @list(position, :after_closing)
+  } else {
+    move = Move { at: change.at, state: change.state, change: position }
+    @apply(move, change.previous, policy.contradictory)
+  }
 }
 
 spec fn has_started<Subject: Key + Copy + Owned, State: Key + Copy + Owned>(
@@ -193,6 +276,44 @@ spec fn Timeline.comes_from<State: Key + Copy + Owned, Subject: Key + Copy + Own
       and change.at == stay.since
       and change.state == stay.state
   }
+}
+
+spec fn Timeline.follows_policy<State: Key + Copy + Owned, Subject: Key + Copy + Owned>(
+  self,
+  input: Input<Subject, State>,
+  subject: Subject,
+) -> Bool {
+  (every stay in @stays { input.starts_stay(stay.change) })
+    and every position, change in input.changes {
+      if change.subject == subject and input.starts_stay(position) { @has_stay_from(position) }
+    }
+}
+
+spec fn Timeline.starts_first<State: Key + Copy + Owned, Subject: Key + Copy + Owned>(
+  self,
+  changes: [Change<Subject, State>],
+  subject: Subject,
+) -> Bool {
+  every change in changes {
+    if change.subject == subject { @started() <= change.at }
+  }
+}
+
+spec fn Timeline.is_right<State: Key + Copy + Owned, Subject: Key + Copy + Owned>(
+  self,
+  input: Input<Subject, State>,
+  subject: Subject,
+) -> Bool {
+  opaque
+
+  @comes_from(input.changes, subject)
+    and @starts_first(input.changes, subject)
+    and @follows_policy(input, subject)
+}
+
+spec fn History.accounts_for(self, change: Int, subject: Subject) -> Bool {
+  is_listed(@anomalies, change)
+    or (@timelines.get(subject) is some(timeline) and timeline.has_stay_from(change))
 }
 
 spec fn Timeline.has_stay_from(self, change: Int) -> Bool {
