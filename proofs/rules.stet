@@ -99,6 +99,11 @@ proof fn next_decides<Subject: Key + Copy + Owned, State: Key + Copy + Owned>(
 ) {
   require input.is_applied(latest), input.is_applied(next), input.applied_before(next) == latest
   claim input.wins(latest) == not input.are_simultaneous(latest, next)
+  claim every other in 0..input.changes.size {
+    if input.is_applied(other) and input.applied_before(other) == latest { other == next }
+  } by {
+    if input.goes_before(next, other) { none_is_applied_between(input, next, other) }
+  }
 
   prove every other in 0..input.changes.size {
     if input.goes_before(other, next) and input.is_applied(other) {
@@ -128,4 +133,12 @@ spec fn Trail.has_right_moves<State: Key + Copy + Owned, Subject: Key + Copy + O
 
 spec fn Trail.has_move(self, change: Int) -> Bool {
   any move in @moves { move.change == change }
+}
+
+// These reasons aren't known at a change's own turn, but when the next is applied or the trail
+// ends.
+spec fn Anomaly.is_known_later(self) -> Bool { @reason is :superseded_by(_) | :already_in_state }
+
+spec fn Trail.is_pending(self, anomaly: Anomaly<State>) -> Bool {
+  anomaly.is_known_later() and @latest?.change == anomaly.change
 }

@@ -24,6 +24,11 @@ pub fn History.new(
   // The policy decides exactly which changes start a stay.
   claim every subject, timeline in result.timelines { timeline.follows_policy(input, subject) }
 
+  // Each reason that's true is listed once, and no other is listed.
+  claim every anomaly: Anomaly<State> {
+    result.anomalies.count_of(anomaly) == Int(input.is_true(anomaly))
+  }
+
   // A subject's timeline starts no later than any of its changes.
   claim every change in changes {
     if change.at <= closing {
@@ -52,6 +57,11 @@ pub fn History.new(
       if groups.keys()[..i].has(change.subject) { history.accounts_for(position, change.subject) }
     }
 
+    invariant every anomaly: Anomaly<State> {
+      history.anomalies.count_of(anomaly)
+        == Int(input.is_true(anomaly) and groups.keys()[..i].has(changes[anomaly.change].subject))
+    }
+
     history.add_subject(groups.key_at(i), groups.value_at(i), changes, policy)
   }
 
@@ -76,6 +86,10 @@ fn History.sort_anomalies(edit self) {
     if is_listed(old @anomalies, position) { is_listed(@anomalies, position) }
   }
 
+  claim every anomaly: Anomaly<State> {
+    @anomalies.count_of(anomaly) == (old @anomalies).count_of(anomaly)
+  }
+
   @anomalies.sort_by_int(anomaly => anomaly.change)
 }
 
@@ -97,6 +111,12 @@ fn History.add_subject(
   }
 
   claim if @timelines.get(subject) is some(timeline) { timeline.is_right(input, subject) }
+  claim every anomaly: Anomaly<State> {
+    @anomalies.count_of(anomaly)
+      == (old @anomalies).count_of(anomaly)
+        + Int(input.is_true(anomaly) and changes[anomaly.change].subject == subject)
+  }
+
   claim every position, change in changes {
     if change.subject == subject or (old self).accounts_for(position, change.subject) {
       @accounts_for(position, change.subject)
@@ -173,6 +193,11 @@ fn follow<Subject: Key + Copy + Owned, State: Key + Copy + Owned>(
     if input.starts_stay(position) { result.has_move(position) }
   }
 
+  claim every anomaly: Anomaly<State> {
+    result.anomalies.count_of(anomaly)
+      == Int(input.is_true(anomaly) and changes[anomaly.change].subject == subject)
+  }
+
   claim is_trail(result.moves)
   claim result.moves.is_empty() != has_started(subject, changes, closing)
   claim every position in positions { result.accounts_for(position) }
@@ -209,6 +234,14 @@ fn follow<Subject: Key + Copy + Owned, State: Key + Copy + Owned>(
       }
     }
 
+    invariant every anomaly: Anomaly<State> {
+      trail.anomalies.count_of(anomaly) == Int(
+        input.is_true(anomaly)
+          and ordered[..done].has(anomaly.change)
+          and not trail.is_pending(anomaly)
+      )
+    }
+
     invariant if done > 0 and changes[ordered[0]].at <= closing {
       trail.started() == changes[ordered[0]].at
     }
@@ -235,6 +268,20 @@ fn Trail.take_turn<State: Key + Copy + Owned, Subject: Key + Copy + Owned>(
   proved require @latest?.change == input.applied_before(position)
   claim @is_in_order() and @has_right_moves(input)
   claim @latest?.change == if input.is_applied(position) { position } else { (old @latest)?.change }
+  claim every anomaly: Anomaly<State> {
+    @anomalies.count_of(anomaly)
+      == (old @anomalies).count_of(anomaly) + Int(
+        input.is_true(anomaly)
+          and if anomaly.is_known_later() {
+            input.is_applied(position) and (old self).is_pending(anomaly)
+          } else {
+            anomaly.change == position
+          }
+      )
+  } by {
+    unfold input.is_true(anomaly)
+    cases anomaly.reason
+  }
 
   proof if @latest is some(latest) and input.is_applied(position) {
     next_decides(input, latest.change, position)

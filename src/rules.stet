@@ -129,3 +129,34 @@ spec fn Input.starts_stay(self, change: Int) -> Bool {
 
   @wins(change) and @state_before(change) != @state(change)
 }
+
+// README.md's table of reasons.
+spec fn Input.is_true(self, anomaly: Anomaly<State>) -> Bool {
+  opaque
+
+  claim if result { anomaly.change < @changes.size }
+  claim if result and anomaly.reason is :superseded_by(_) | :already_in_state {
+    @is_applied(anomaly.change)
+  }
+
+  change = anomaly.change
+  latest = @applied_before(change)
+  change < @changes.size and match anomaly.reason {
+    :after_closing => not @is_in_time(change)
+    :superseded_by(other) => @is_applied(change)
+      and @is_applied(other)
+      and @applied_before(other) == change
+      and @are_simultaneous(change, other)
+    :duplicate_of(other) => @is_in_time(change) and latest == other and @repeats(change, other)
+    :already_in_state => @wins(change) and @state_before(change) == @state(change)
+    :contradiction_applied(state) => @is_contradiction(change, state) and @is_applied(change)
+    :contradiction_skipped(state) => @is_contradiction(change, state) and not @is_applied(change)
+  }
+}
+
+spec fn Input.is_contradiction(self, change: Int, state: State) -> Bool {
+  @is_in_time(change)
+    and @applied_before(change) is some(latest)
+    and @state(latest) == state
+    and @contradicts(change, latest)
+}
