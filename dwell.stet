@@ -6,6 +6,6 @@ pub module
 part src/changes, src/clocks, src/head_counts, src/history, src/timeline, src/totals
 
 // These have no code that runs.
-part src/order, src/rules, proofs/rules
+part src/order, src/promises, src/rules, proofs/promises, proofs/rules
 
 must only panic explicitly

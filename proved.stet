@@ -1,7 +1,11 @@
 // Generic code is proved for the types that it is called with, so this file makes each call with
-// Texts and with Ints. Users of the package can't import it.
+// the kinds of subject and state that users are likely to have. They can't import it.
 
 import ./dwell { Change, History, Policy, StateClock }
+
+pub type Status = open | waiting | closed
+pub data Parcel { carrier: Text, number: Int }
+pub type Place = depot(Text) | van(Int) | delivered
 
 pub fn use_with_text(
   changes: [Change<Text, Text>],
@@ -21,17 +25,41 @@ pub fn use_with_ints(
   use_every_call(changes, closing, policy, clock)
 }
 
-fn use_every_call<T: Key + Copy + Owned>(
-  changes: [Change<T, T>],
+pub fn use_with_text_and_variants(
+  changes: [Change<Text, Status>],
   closing: Moment,
-  policy: Policy<T>,
-  clock: StateClock<T>,
+  policy: Policy<Status>,
+  clock: StateClock<Status>,
+) {
+  use_every_call(changes, closing, policy, clock)
+}
+
+pub fn use_with_records_and_variants(
+  changes: [Change<Parcel, Place>],
+  closing: Moment,
+  policy: Policy<Place>,
+  clock: StateClock<Place>,
+) {
+  use_every_call(changes, closing, policy, clock)
+}
+
+fn use_every_call<Subject: Key + Copy + Owned, State: Key + Copy + Owned>(
+  changes: [Change<Subject, State>],
+  closing: Moment,
+  policy: Policy<State>,
+  clock: StateClock<State>,
 ) {
   history = History.new(changes, closing, policy)
   _ = (history.totals(), history.head_counts([closing]), history.read_clocks(clock))
   for _, timeline in history.timelines {
-    // Nothing here needs this lemma, but citing it has it proved for T.
-    proof dwell.is_in_one_stay(timeline, closing)
     _ = (timeline.totals(), timeline.state_at(closing))
+
+    // Nothing here needs these lemmas, but citing them has them proved for these types.
+    proof {
+      dwell.is_in_one_stay(timeline, closing)
+      dwell.last_change_wins(changes, closing, policy)
+      dwell.previous_is_checked(changes, closing, policy, timeline.current().state)
+      dwell.listed_stay_goes_on(changes, closing, policy)
+    }
   }
 }

@@ -40,7 +40,13 @@ pub fn History.new(
   claim every subject, timeline in result.timelines { timeline.comes_from(changes, subject) }
 
   // No change vanishes.
-  claim every position, change in changes { result.accounts_for(position, change.subject) }
+  claim every position, change in changes {
+    is_listed(result.anomalies, position)
+      or (result.timelines.get(change.subject) is some(timeline)
+        and timeline.has_stay_from(position))
+  } by {
+    no_change_vanishes(input, result.anomalies, position)
+  }
 
   claim result.timelines.keys()
     == subjects_in_order(changes).filter(subject => has_started(subject, changes, closing))
@@ -53,10 +59,6 @@ pub fn History.new(
     invariant history.timelines.keys()
       == groups.keys()[..i].filter(done => has_started(done, changes, closing))
     invariant every done, timeline in history.timelines { timeline.is_right(input, done) }
-    invariant every position, change in changes {
-      if groups.keys()[..i].has(change.subject) { history.accounts_for(position, change.subject) }
-    }
-
     invariant every anomaly: Anomaly<State> {
       history.anomalies.count_of(anomaly)
         == Int(input.is_true(anomaly) and groups.keys()[..i].has(changes[anomaly.change].subject))
@@ -77,20 +79,8 @@ pub fn History.new(
     if change.at <= closing { history.timelines.keys().has(change.subject) }
   }
 
-  history.sort_anomalies()
+  history.anomalies.sort_by_int(anomaly => anomaly.change)
   history
-}
-
-fn History.sort_anomalies(edit self) {
-  claim every position: Int {
-    if is_listed(old @anomalies, position) { is_listed(@anomalies, position) }
-  }
-
-  claim every anomaly: Anomaly<State> {
-    @anomalies.count_of(anomaly) == (old @anomalies).count_of(anomaly)
-  }
-
-  @anomalies.sort_by_int(anomaly => anomaly.change)
 }
 
 fn History.add_subject(
@@ -117,20 +107,8 @@ fn History.add_subject(
         + Int(input.is_true(anomaly) and changes[anomaly.change].subject == subject)
   }
 
-  claim every position, change in changes {
-    if change.subject == subject or (old self).accounts_for(position, change.subject) {
-      @accounts_for(position, change.subject)
-    }
-  }
-
   trail = follow(proof_only(subject), positions, changes, @closing, policy)
   @anomalies.extend(trail.anomalies)
-  prove every position: Int {
-    if is_listed(old @anomalies, position) or is_listed(trail.anomalies, position) {
-      is_listed(@anomalies, position)
-    }
-  }
-
   if trail.moves.is_empty() { return }
   timeline = Timeline.new(trail.moves, @closing)
   prove timeline.comes_from(changes, subject)
@@ -200,7 +178,6 @@ fn follow<Subject: Key + Copy + Owned, State: Key + Copy + Owned>(
 
   claim is_trail(result.moves)
   claim result.moves.is_empty() != has_started(subject, changes, closing)
-  claim every position in positions { result.accounts_for(position) }
   claim every position in positions {
     if changes[position].at <= closing {
       result.moves.size > 0 and result.moves[0].at <= changes[position].at
@@ -216,7 +193,6 @@ fn follow<Subject: Key + Copy + Owned, State: Key + Copy + Owned>(
   prove input.is_group(ordered, subject) and input.is_in_turn_order(ordered)
   proof if ordered.size > 0 { neighbors_in_turn(input, ordered, subject, 0) }
   for done, position in ordered {
-    invariant every i in 0..done { trail.accounts_for(ordered[i]) }
     invariant every move in trail.moves {
       move.at <= closing and ordered[..done].has(move.change) and move.is_in(changes)
     }
@@ -356,11 +332,6 @@ spec fn Timeline.is_right<State: Key + Copy + Owned, Subject: Key + Copy + Owned
   @comes_from(input.changes, subject)
     and @starts_first(input.changes, subject)
     and @follows_policy(input, subject)
-}
-
-spec fn History.accounts_for(self, change: Int, subject: Subject) -> Bool {
-  is_listed(@anomalies, change)
-    or (@timelines.get(subject) is some(timeline) and timeline.has_stay_from(change))
 }
 
 spec fn Timeline.has_stay_from(self, change: Int) -> Bool {

@@ -143,15 +143,19 @@ spec fn Input.is_true(self, anomaly: Anomaly<State>) -> Bool {
   latest = @applied_before(change)
   change < @changes.size and match anomaly.reason {
     :after_closing => not @is_in_time(change)
-    :superseded_by(other) => @is_applied(change)
-      and @is_applied(other)
-      and @applied_before(other) == change
-      and @are_simultaneous(change, other)
+    :superseded_by(other) => @supersedes(other, change)
     :duplicate_of(other) => @is_in_time(change) and latest == other and @repeats(change, other)
     :already_in_state => @wins(change) and @state_before(change) == @state(change)
     :contradiction_applied(state) => @is_contradiction(change, state) and @is_applied(change)
     :contradiction_skipped(state) => @is_contradiction(change, state) and not @is_applied(change)
   }
+}
+
+spec fn Input.supersedes(self, next: Int, change: Int) -> Bool {
+  @is_applied(change)
+    and @is_applied(next)
+    and @applied_before(next) == change
+    and @are_simultaneous(change, next)
 }
 
 spec fn Input.is_contradiction(self, change: Int, state: State) -> Bool {
