@@ -3,7 +3,7 @@
 
 pub module
 
-part src/changes, src/clocks, src/head_counts, src/history, src/timeline, src/totals
+part src/changes, src/clocks, src/head_counts, src/history, src/timeline, src/totals, src/trail
 
 // These have no code that runs.
 part src/order, src/promises, src/rules, proofs/promises, proofs/rules

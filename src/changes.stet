@@ -1,4 +1,4 @@
-// Status changes, and the policy that turns one subject's changes into a single trail of moves.
+// Status changes, and the policy for those that are simultaneous or contradictory.
 
 part of dwell
 
@@ -84,92 +84,4 @@ spec fn is_oldest_first<Subject: Key + Copy + Owned, State: Key + Copy + Owned>(
       changes[positions[earlier]].at <= changes[positions[later]].at
     }
   }
-}
-
-// What has come of one subject's changes so far.
-data Trail<State: Key + Copy + Owned> {
-  moves: List<Move<State>> = [],
-  // The last change that was applied. It isn't settled until its moment is over, since another
-  // change at that moment may still supersede it.
-  latest: Move<State>? = none,
-  anomalies: List<Anomaly<State>> = [],
-}
-
-// Applies the subject's next change, which would make this move.
-fn Trail.apply(edit self, take move: Move<State>, previous: State?, contradictory: Contradictory) {
-  proved require @is_in_order() and if @latest is some(last) { last.at <= move.at }
-  claim @is_in_order()
-  claim @started() == ((old self).started() else old move.at)
-  claim every kept in @moves { kept == old @latest or (old @moves).has(kept) }
-  claim @accounts_for(old move.change)
-  claim every change: Size {
-    if (old self).accounts_for(change) { @accounts_for(change) }
-  }
-
-  claim @latest == old move or @latest == old @latest
-
-  // The subject ends up in the new state, unless the policy skips the change.
-  claim if contradictory is :skip
-      and old @latest is some(last)
-      and previous is some(state)
-      and state != last.state {
-    @moves == old @moves and @latest == old @latest
-  } else {
-    @latest is some(now) and now.state == old move.state
-  }
-
-  latest = @latest else {
-    @latest = move
-    return
-  }
-
-  // This comes first, or a record that was delivered twice would contradict its own first copy.
-  if latest.at == move.at and latest.state == move.state {
-    @list(move.change, :duplicate_of(latest.change))
-    return
-  }
-
-  if previous is some(state) and state != latest.state {
-    match contradictory {
-      :apply => @list(move.change, :contradiction_applied(latest.state))
-      :skip => {
-        @list(move.change, :contradiction_skipped(latest.state))
-        return
-      }
-    }
-  }
-
-  // A state that's left at the moment it's entered gets no stay.
-  if latest.at == move.at { @list(latest.change, :superseded_by(move.change)) } else { @settle() }
-  @latest = move
-}
-
-// Call this once no more changes can come at the latest one's moment.
-fn Trail.settle(edit self) {
-  move = @latest.take() else return
-  if @moves.last() is some(last) and last.state == move.state {
-    @list(move.change, :already_in_state)
-  } else {
-    @moves.push(move)
-  }
-}
-
-fn Trail.list(edit self, change: Size, take reason: Reason<State>) {
-  @anomalies.push(Anomaly { change, reason })
-}
-
-spec fn Trail.is_in_order(self) -> Bool {
-  is_trail(@moves) and every move in @moves { @latest is some(latest) and move.at < latest.at }
-}
-
-spec fn Trail.started(self) -> Moment? { (@moves.first() else @latest)?.at }
-
-spec fn Trail.accounts_for(self, change: Int) -> Bool {
-  is_listed(@anomalies, change)
-    or (@latest is some(latest) and latest.change == change)
-    or any move in @moves { move.change == change }
-}
-
-spec fn is_listed<State: Key + Copy + Owned>(anomalies: [Anomaly<State>], change: Int) -> Bool {
-  any anomaly in anomalies { anomaly.change == change }
 }

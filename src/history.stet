@@ -155,136 +155,12 @@ fn positions_by_subject<Subject: Key + Copy + Owned, State: Key + Copy + Owned>(
   groups
 }
 
-// Applies the changes at these positions, which are all one subject's.
-fn follow<Subject: Key + Copy + Owned, State: Key + Copy + Owned>(
-  subject: ProofOnly<Subject>,
-  positions: [Size],
-  changes: [Change<Subject, State>],
-  closing: Moment,
-  policy: Policy<State>,
-) -> Trail<State> {
-  spec input = Input { changes, closing, policy }
-
-  proved require input.is_group(positions, subject)
-  claim every move in result.moves { input.starts_stay(move.change) }
-  claim every position in positions {
-    if input.starts_stay(position) { result.has_move(position) }
-  }
-
-  claim every anomaly: Anomaly<State> {
-    result.anomalies.count_of(anomaly)
-      == Int(input.is_true(anomaly) and changes[anomaly.change].subject == subject)
-  }
-
-  claim is_trail(result.moves)
-  claim result.moves.is_empty() != has_started(subject, changes, closing)
-  claim every position in positions {
-    if changes[position].at <= closing {
-      result.moves.size > 0 and result.moves[0].at <= changes[position].at
-    }
-  }
-
-  claim every move in result.moves {
-    move.at <= closing and positions.has(move.change) and move.is_in(changes)
-  }
-
-  var ordered = copy positions, trail = Trail<State> {}
-  sort_for_applying(edit ordered, changes, policy.simultaneous)
-  prove input.is_group(ordered, subject) and input.is_in_turn_order(ordered)
-  proof if ordered.size > 0 { neighbors_in_turn(input, ordered, subject, 0) }
-  for done, position in ordered {
-    invariant every move in trail.moves {
-      move.at <= closing and ordered[..done].has(move.change) and move.is_in(changes)
-    }
-
-    invariant if trail.latest is some(move) {
-      move.at <= closing and ordered[..done].has(move.change) and move.is_in(changes)
-    }
-
-    invariant trail.is_in_order() and trail.has_right_moves(input)
-    invariant if done < ordered.size { trail.latest?.change == input.applied_before(ordered[done]) }
-    invariant every i in 0..done {
-      if input.is_applied(ordered[i]) {
-        trail.latest is some(latest)
-          and (ordered[i] == latest.change or input.goes_before(ordered[i], latest.change))
-      }
-    }
-
-    invariant every anomaly: Anomaly<State> {
-      trail.anomalies.count_of(anomaly) == Int(
-        input.is_true(anomaly)
-          and ordered[..done].has(anomaly.change)
-          and not trail.is_pending(anomaly)
-      )
-    }
-
-    invariant if done > 0 and changes[ordered[0]].at <= closing {
-      trail.started() == changes[ordered[0]].at
-    }
-
-    proof if done + 1 < ordered.size { neighbors_in_turn(input, ordered, subject, done + 1) }
-    trail.take_turn(position, changes, closing, policy)
-  }
-
-  prove if trail.latest is some(latest) { input.wins(latest.change) }
-  trail.settle()
-  trail
-}
-
-fn Trail.take_turn<State: Key + Copy + Owned, Subject: Key + Copy + Owned>(
-  edit self,
-  position: Size,
-  changes: [Change<Subject, State>],
-  closing: Moment,
-  policy: Policy<State>,
-) {
-  spec input = Input { changes, closing, policy }
-
-  proved require position < changes.size and @is_in_order() and @has_right_moves(input)
-  proved require @latest?.change == input.applied_before(position)
-  claim @is_in_order() and @has_right_moves(input)
-  claim @latest?.change == if input.is_applied(position) { position } else { (old @latest)?.change }
-  claim every anomaly: Anomaly<State> {
-    @anomalies.count_of(anomaly)
-      == (old @anomalies).count_of(anomaly) + Int(
-        input.is_true(anomaly)
-          and if anomaly.is_known_later() {
-            input.is_applied(position) and (old self).is_pending(anomaly)
-          } else {
-            anomaly.change == position
-          }
-      )
-  } by {
-    unfold input.is_true(anomaly)
-    cases anomaly.reason
-  }
-
-  proof if @latest is some(latest) and input.is_applied(position) {
-    next_decides(input, latest.change, position)
-  }
-
-  change = changes[position]
-  if change.at > closing {
-    @list(position, :after_closing)
-  } else {
-    move = Move { at: change.at, state: change.state, change: position }
-    @apply(move, change.previous, policy.contradictory)
-  }
-}
-
 spec fn has_started<Subject: Key + Copy + Owned, State: Key + Copy + Owned>(
   subject: Subject,
   changes: [Change<Subject, State>],
   closing: Moment,
 ) -> Bool {
   any change in changes { change.subject == subject and change.at <= closing }
-}
-
-spec fn Move.is_in<State: Key + Copy + Owned, Subject: Key + Copy + Owned>(
-  self,
-  changes: [Change<Subject, State>],
-) -> Bool {
-  changes.get(@change) is some(change) and change.at == @at and change.state == @state
 }
 
 // Each stay has the moment and the state of the change that it names, which is this subject's.
