@@ -20,12 +20,7 @@ proof fn stays_come_from_winners<Subject: Key + Copy + Owned, State: Key + Copy 
   position: Int,
 ) {
   require timeline.is_built_for(input, position)
-  claim every stay in timeline.stays {
-    input.wins(stay.change) and input.is_applied(stay.change)
-  } by {
-    unfold input.starts_stay(stay.change)
-    unfold input.wins(stay.change)
-  }
+  claim every stay in timeline.stays { input.wins(stay.change) and input.is_applied(stay.change) }
 
   claim every stay in timeline.stays {
     if input.goes_before(stay.change, position) {
@@ -76,7 +71,6 @@ proof fn earlier_moment_is_won<Subject: Key + Copy + Owned, State: Key + Copy + 
   }
 
   latest_is_applied(input, next)
-  unfold input.wins(latest)
 }
 
 // Only the winner can start a stay at its moment, and it does unless the subject was in its state.
@@ -99,12 +93,7 @@ proof fn winner_has_stay<Subject: Key + Copy + Owned, State: Key + Copy + Owned>
   stays_come_from_winners(input, timeline, position)
   prove every stay in timeline.stays {
     if stay.since == change.at { stay.change == position }
-  } by {
-    unfold input.wins(stay.change)
-    unfold input.wins(position)
   }
-
-  unfold input.starts_stay(position)
 }
 
 proof fn winner_is_in_force<Subject: Key + Copy + Owned, State: Key + Copy + Owned>(
@@ -156,7 +145,6 @@ proof fn last_change_is_in_force<Subject: Key + Copy + Owned, State: Key + Copy 
   }
 
   latest_is_applied(input, position)
-  prove input.wins(winner) by { unfold input.wins(winner) }
   winner_is_in_force(input, timeline, winner)
 }
 
@@ -189,10 +177,11 @@ proof fn lone_change_is_checked<Subject: Key + Copy + Owned, State: Key + Copy +
   prove input.is_applied(position)
     == (change.previous == state or input.policy.contradictory is :apply)
   if input.is_applied(position) {
-    prove input.wins(position) by { unfold input.wins(position) }
     winner_is_in_force(input, timeline, position)
   } else {
     stays_come_from_winners(input, timeline, position)
+
+    // No other change could start a stay at this moment, so the one before goes on.
     prove every stay in timeline.stays { stay.since != change.at }
   }
 }
@@ -220,9 +209,6 @@ proof fn no_change_vanishes<Subject: Key + Copy + Owned, State: Key + Copy + Own
   claim is_listed(anomalies, change) or (input.starts_stay(change) and input.is_in_time(change))
 
   if input.starts_stay(change) { return }
-  prove every anomaly: Anomaly<State> {
-    if input.is_true(anomaly) { is_listed(anomalies, anomaly.change) }
-  }
 
   if not input.is_in_time(change) {
     prove input.is_true(Anomaly { change, reason: :after_closing })
@@ -253,7 +239,6 @@ proof fn loser_is_superseded<Subject: Key + Copy + Owned, State: Key + Copy + Ow
   require input.is_applied(change), not input.wins(change)
   claim any next in 0..input.changes.size { input.supersedes(next, change) }
 
-  unfold input.wins(change)
   if range_list(0, input.changes.size).first_where(
     later => input.goes_before(change, later)
       and input.are_simultaneous(change, later)
@@ -278,7 +263,5 @@ proof fn next_is_found<Subject: Key + Copy + Owned, State: Key + Copy + Owned>(
   none_is_applied_between(input, change, later)
   if input.applied_before(later) is some(latest) and latest != change {
     next_is_found(input, change, latest)
-  } else {
-    prove input.supersedes(later, change)
   }
 }

@@ -66,11 +66,9 @@ proof fn none_goes_between<Subject: Key + Copy + Owned, State: Key + Copy + Owne
     other => input.goes_before(earlier, other) and input.goes_before(other, change)
   ) is some(between) {
     turns_rise(input, earlier, between)
-    turns_rise(input, between, change)
     none_goes_between(input, between, change)
   } else {
     prove input.is_just_before(earlier, change)
-    unfold input.just_before(change)
   }
 }
 
@@ -109,8 +107,6 @@ proof fn next_decides<Subject: Key + Copy + Owned, State: Key + Copy + Owned>(
     if input.goes_before(other, next) and input.is_applied(other) {
       not input.goes_before(latest, other)
     }
-  } by {
-    none_is_applied_between(input, other, next)
   }
 }
 

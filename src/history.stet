@@ -48,6 +48,7 @@ pub fn History.new(
     no_change_vanishes(input, result.anomalies, position)
   }
 
+  // Subjects and anomalies are in the order of the changes.
   claim result.timelines.keys()
     == subjects_in_order(changes).filter(subject => has_started(subject, changes, closing))
   claim result.anomalies.sorted((a, b) => a.change < b.change)
@@ -83,6 +84,7 @@ pub fn History.new(
   history
 }
 
+// Adds the subject's anomalies and, if it has started, its timeline.
 fn History.add_subject(
   edit self,
   subject: Subject,
@@ -118,7 +120,6 @@ fn History.add_subject(
   }
 
   prove timeline.follows_policy(input, subject)
-  prove timeline.is_right(input, subject) by { unfold timeline.is_right(input, subject) }
   @timelines[subject] = timeline
 }
 

@@ -92,7 +92,6 @@ pub fn History.totals(self) -> Map<State, Totals> {
 
   var totals = Map<State, Totals>()
   for i in 0..@timelines.size {
-    invariant totals.keys() == states_in_order(@timelines.values()[..i])
     invariant every kind: Kind<State> {
       kind.stays_in(totals) == @timelines.values()[..i].sum(timeline => kind.count(timeline.stays))
     }

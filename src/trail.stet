@@ -87,6 +87,7 @@ fn follow<Subject: Key + Copy + Owned, State: Key + Copy + Owned>(
   trail
 }
 
+// Applies the subject's next change, unless it's after the closing time.
 fn Trail.take_turn<State: Key + Copy + Owned, Subject: Key + Copy + Owned>(
   edit self,
   position: Size,
@@ -111,7 +112,6 @@ fn Trail.take_turn<State: Key + Copy + Owned, Subject: Key + Copy + Owned>(
           }
       )
   } by {
-    unfold input.is_true(anomaly)
     cases anomaly.reason
   }
 
