@@ -50,9 +50,11 @@ fn use_every_call<Subject: Key + Copy + Owned, State: Key + Copy + Owned>(
   clock: StateClock<State>,
 ) {
   history = History.new(changes, closing, policy)
-  _ = (history.totals(), history.head_counts([closing]), history.read_clocks(clock))
+  counts = history.head_counts([closing])
+  _ = (history.totals(), history.read_clocks(clock))
   for _, timeline in history.timelines {
-    _ = (timeline.totals(), timeline.state_at(closing))
+    _ = (timeline.totals(), timeline.started(), timeline.state_at(closing))
+    _ = counts.map(count => count.in_state(timeline.current().state))
 
     // Nothing here needs these lemmas, but citing them has them proved for these types.
     proof {

@@ -6,7 +6,11 @@ part of dwell
 pub data HeadCount<State: Key + Copy + Owned> { at: Moment, by_state: Map<State, Int> }
 
 // The number of subjects in a state, which is 0 if nobody ever stayed in it.
-pub fn HeadCount.in_state(self, state: read State) -> Int { @by_state.get(state) else 0 }
+pub fn HeadCount.in_state(self, state: read State) -> Int {
+  claim result == if @by_state.has(state) { @by_state[state] } else { 0 }
+
+  @by_state.get(state) else 0
+}
 
 // Returns a head count for each moment, in the order given. Each call sorts all the stays, so ask
 // for many moments at once.

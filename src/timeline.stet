@@ -8,6 +8,8 @@ pub type End = finished(Moment) | in_progress(Moment)
 
 // This is private, so that a caller can't take the closing time for the end of a stay by accident.
 fn End.moment(self) -> Moment {
+  claim self == :finished(result) or self == :in_progress(result)
+
   match self {
     :finished(at) | :in_progress(at) => at
   }
