@@ -13,11 +13,14 @@
 4. No change vanishes: it starts a stay, or it's listed with the reason. No stay is made up.
 5. Totals count each stay once, as a first visit or as a return, and lose no time however large they get.
 6. A clock counts only time in its chosen states, and reaches its limit neither early nor late.
+7. A change takes effect unless it's after the closing time, a duplicate, superseded, or a contradiction that the policy skips.
+8. Each listed reason is true of the finished history, in the words of README.md's table.
 
 ## Other rules
 - A subject's first change is never a contradiction, whatever its `previous` says.
 - A subject whose changes are all after the closing time has no timeline and no clock reading.
 - Leaving a state and coming back at the same moment doesn't break the stay.
+- Of a subject's changes at one moment, only the last that's applied can be `:already_in_state`. An earlier one is superseded, even if it only repeated the subject's state, and a second copy is a duplicate.
 - A clock is never reset, and keeps counting after its limit. A limit of zero is reached when the clock first runs, and a limit can't be negative.
 - Subjects come in the order in which the list first names them. States come in the order in which those subjects' stays first have them.
 - Anomalies are in the order of the list of changes, and head counts in the order of the moments asked for.

@@ -71,15 +71,40 @@ A change may name the state that it came from, as `previous`. If the subject was
 | `:contradiction_skipped(state)` | The same, and the change was left out. |
 
 ## What's proved
+The spec's rules:
 - A subject's stays add up exactly to the time from its first change to the closing time.
 - At any moment up to the closing time, each started subject is in exactly one stay. `state_at` gives that stay's state, and a state's head count is the number of subjects in it.
 - A subject's last stay is in progress, and every other one finished when the next began.
+
+What becomes of your changes:
 - Every change starts a stay or is listed, and every stay has the subject, moment and state of a change that you gave.
+- The changes that start a stay are exactly those that the policy applies last at their moment, unless the subject was in that state already.
+- Each reason in the table that's true of a change is listed once, and no other is listed.
+- Up to the closing time, a change that's alone at its moment, or last there in the policy's order, puts its subject in its state, if it has no `previous` or the policy is `:apply`. Under `:skip`, one that's alone takes effect if its `previous` is right, and otherwise leaves the subject where it was.
+- A change that's listed as `:already_in_state` falls inside a stay in that state, which began earlier.
+
+The reports:
 - A stay's visit number counts the subject's stays in that state so far. Each of a state's four tallies has exactly the number and the time of its kind of stay, so a stay in progress is never totaled as finished.
-- A clock shows exactly the time spent in its states. A limit above zero is reported as reached exactly when it was, at the first moment that the clock showed it.
+- `all()` and `plus()` add up their tallies exactly. `time()` is exact, or none if it's too long. `mean()` is rounded down to a microsecond, and is none just when there are no stays.
+- A clock shows exactly the time spent in its states. A limit is reported as reached exactly when it was: at the first moment that the clock showed it or, for a limit of zero, when the clock first ran.
+- Timelines and clock readings have exactly the started subjects, in the order that your list first names them. Totals and head counts have exactly the states that those subjects stayed in, in the order that their stays first have them. Anomalies are in the order of your list, and head counts in the order that you asked for them.
+- No index is out of range, and no arithmetic overflows.
 
-The proofs are checked with subjects and states that are both Ints or both Texts, and they rely on what Stet's own library says of itself.
+### Where the proofs stop
+- They're checked for four pairs of subject and state: Ints, Texts, a Text with a plain variant as in the example, and a record with a variant that holds values. Other types run the same code, but have no proof here. To add a pair, see proved.stet.
+- "The policy" and "the table" mean their translation in src/rules.stet. That it says what this page says is for a reader to judge, though src/promises.stet proves some of that.
+- They rely on what Stet's own library says of itself, and on memory not running out.
 
-Which change wins under each policy, and which anomalies are listed, are only tested, by examples and against a slow model. So are a limit of zero, and which states appear as keys in totals and head counts. `all()`, `time()`, `hours()` and `mean()` are tested by examples.
+### What's checked at run time
+- A clock's limit can't be negative, so use `Limit.of` on one from outside.
+- `Tally.plus` panics past 2^56 stays, which is more than a history can hold. That's the one `panic` that `stet add` mentions.
+
+### What's only tested
+- `hours()`, which is a float, and the wording of `AfterClosing`.
+- That when a change is listed twice, its contradiction comes first.
+- That delivering every change twice in a row leaves the totals as they were.
+- That the example above runs in a program that has just added the package.
+
+Apart from the proofs, tests compare the package with a slow model, and check each listed reason against the finished history.
 
 test/large.stet runs a million changes through a history, its totals, a thousand head counts and a clock. That took under half a second and 140 MB when it was measured.
