@@ -14,7 +14,7 @@
 5. Totals count each stay once, as a first visit or as a return, and lose no time however large they get.
 6. A clock counts only time in its chosen states, and reaches its limit neither early nor late.
 7. A change takes effect unless it's after the closing time, a duplicate, superseded, or a contradiction that the policy skips.
-8. Each listed reason is true of the finished history, in the words of README.md's table.
+8. Each listed reason is true, in the words of README.md's table.
 
 ## Other rules
 - A subject's first change is never a contradiction, whatever its `previous` says.

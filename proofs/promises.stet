@@ -174,6 +174,8 @@ proof fn lone_change_is_checked<Subject: Key + Copy + Owned, State: Key + Copy +
   if not timeline.was_in_until(state, change.at) { return }
   state_before_is_on_timeline(input, timeline, position)
   prove input.state_before(position) == state
+
+  // Being alone, it can't be a duplicate.
   prove input.is_applied(position)
     == (change.previous == state or input.policy.contradictory is :apply)
   if input.is_applied(position) {

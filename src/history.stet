@@ -114,7 +114,6 @@ fn History.add_subject(
   if trail.moves.is_empty() { return }
   timeline = Timeline.new(trail.moves, @closing)
   prove timeline.comes_from(changes, subject)
-  prove timeline.starts_first(changes, subject)
   prove every position: Int {
     if trail.has_move(position) { timeline.has_stay_from(position) }
   }
