@@ -1,9 +1,10 @@
-// These inputs are large enough that work which grows with the square of their size runs past a
-// test's limit on steps. So don't lift that limit with `set_time_limit`.
+// Checks that the work doesn't grow much faster than the input.
 
-import dwell { Change, History, Policy, StateClock }
+import dwell { Change, Contradictory, History, Policy, Simultaneous, StateClock }
 import ../src/helpers { hour }
 
+// Work that grows with the square of this runs past a test's limit on steps, so don't lift that
+// limit with `set_time_limit`.
 const size = 300_000
 
 fn every_depot() -> List<Text> { List.filled_by(size, i => "depot {i}") }
@@ -24,4 +25,38 @@ test "a clock can run in many states" {
   history = History.new(parcel_scans(), hour(20), policy)
   readings = history.read_clocks(StateClock { runs_in: every_depot(), limit: 4h })
   expect readings.count((_, reading) => reading.elapsed == 20h) == size / 20
+}
+
+// Makes every call on `count` changes, with a policy and a clock that name every state.
+// test/growth.sh counts the work that this does.
+fn use_every_call(count: Int, subjects: Int, states: Int, moments: Int) {
+  names = List.filled_by(states, i => "state {i}")
+
+  // Stepping by a prime puts the changes out of order.
+  changes = List.filled_by(count, i => Change {
+    subject: i % subjects,
+    at: hour(i * 7919 % moments),
+    state: names[i * 7907 % states],
+    previous: names[i / 2 % states],
+  })
+
+  clock = StateClock { runs_in: names, limit: 4h }
+  orders: List<Simultaneous<Text>> = [
+    :in_list_order,
+    :in_reverse_list_order,
+    :in_state_order(names),
+  ]
+  for simultaneous in orders {
+    for contradictory in Contradictory.all {
+      history = History.new(changes, hour(count), Policy { simultaneous, contradictory })
+
+      // A head count has every state, so this keeps the answer to the size of the input.
+      _ = history.head_counts(List.filled_by(count / states, hour))
+      _ = (history.totals(), history.read_clocks(clock))
+
+      timeline = history.timelines[0]
+      _ = (timeline.totals(), timeline.read_clock(clock))
+      for now in 0..count { _ = timeline.state_at(hour(now)) }
+    }
+  }
 }
