@@ -43,7 +43,7 @@ demo/main.stet is a whole program to start from. Subjects and states can be Text
 | `history.timelines` | A Map from each started subject to its `Timeline`. |
 | `history.totals()`, `timeline.totals()` | For each state, its `first_visits` and `returns`, each split into `finished` and `in_progress`. `all()` adds up either level. |
 | `history.head_counts(moments)` | The number of subjects in every state at each moment. Each call sorts the stays, so ask for many moments at once. |
-| `history.read_clocks(clock)`, `timeline.read_clock(clock)` | The time on the clock at closing, and `:reached(moment)`, `:running(left)` or `:paused(left)`. |
+| `history.read_clocks(clock)`, `timeline.read_clock(clock)` | The time on the clock at closing, and `:reached(moment)`, `:running(left)` or `:paused(left)`. Each call goes through the clock's states, so with a long list of them, read all subjects at once. |
 | `timeline.stays`, `current()`, `started()` | Its stays, oldest first, the last of them, and when the first began. A stay has a `state`, `since`, `visit` number, `elapsed()` and an `end` that's `:finished(moment)` or `:in_progress(closing)`. |
 | `timeline.state_at(moment)` | The state then, or none before the first change. |
 
@@ -103,6 +103,7 @@ The reports:
 - `hours()`, which is a float, and the wording of `AfterClosing`.
 - That when a change is listed twice, its contradiction comes first.
 - That delivering every change twice in a row leaves the totals as they were.
+- That a call's work grows little faster than its input and its answer, even with as many states as changes.
 - That the example above runs in a program that has just added the package.
 
 Apart from the proofs, tests compare the package with a slow model, and check each listed reason against the finished history.

@@ -48,7 +48,9 @@ fn sort_for_applying<Subject: Key + Copy + Owned, State: Key + Copy + Owned>(
   edit positions: List<Size>,
   changes: [Change<Subject, State>],
   simultaneous: Simultaneous<State>,
+  ranks: Map<State, Int>,
 ) {
+  proved require simultaneous.has_ranks(ranks)
   proved require every position in positions { position < changes.size }
   claim is_permutation(positions, old positions)
   claim is_oldest_first(positions, changes)
@@ -62,16 +64,37 @@ fn sort_for_applying<Subject: Key + Copy + Owned, State: Key + Copy + Owned>(
 
   positions.sort_by(position => {
     change = changes[position]
-    (change.at, simultaneous.turn(position, change.state), position)
+    (change.at, simultaneous.turn(position, change.state, ranks), position)
   })
 }
 
 // Of the changes at one moment, those with lower turns are applied first.
-fn Simultaneous.turn(self, position: Size, state: State) -> Int {
+fn Simultaneous.turn(self, position: Size, state: State, ranks: Map<State, Int>) -> Int {
   match self {
     :in_list_order => position
     :in_reverse_list_order => -position
-    :in_state_order(states) => states.find(state) else -1
+    :in_state_order(_) => ranks.get(state) else -1
+  }
+}
+
+// Where `in_state_order` first names each state, so that its list isn't searched for every change.
+fn Simultaneous.ranks(self) -> Map<State, Int> {
+  claim @has_ranks(result)
+
+  :in_state_order(states) = self else return Map()
+  var ranks = Map<State, Int>()
+  for rank, state in states {
+    invariant every named: State { ranks.get(named) == states[..rank].find(named) }
+
+    if not ranks.has(state) { ranks[state] = rank }
+  }
+
+  ranks
+}
+
+spec fn Simultaneous.has_ranks(self, ranks: Map<State, Int>) -> Bool {
+  if self is :in_state_order(states) {
+    every state: State { ranks.get(state) == states.find(state) }
   }
 }
 

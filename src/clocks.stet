@@ -19,7 +19,19 @@ pub type ClockStatus =
   | running(Duration)
   | paused(Duration)
 
+// For up to this many stays, searching a clock's states is quicker than making a Set of them.
+const few_stays = 32
+
 pub fn Timeline.read_clock(self, clock: StateClock<State>) -> Reading {
+  claim clock.is_right(result, self)
+
+  if @stays.size <= few_stays { return @run_clock(clock, state => clock.runs_in.has(state)) }
+  states = Set.of(clock.runs_in)
+  @run_clock(clock, state => states.has(state))
+}
+
+fn Timeline.run_clock(self, clock: StateClock<State>, runs_in: pure fn(State) -> Bool) -> Reading {
+  proved require every state: State { runs_in(state) == clock.runs_in.has(state) }
   claim clock.is_right(result, self)
 
   var elapsed = 0s, reached: Moment? = none
@@ -36,7 +48,7 @@ pub fn Timeline.read_clock(self, clock: StateClock<State>) -> Reading {
       elapsed < clock.limit or (elapsed == 0s and clock.never_runs(@stays[..i]))
     }
 
-    if not clock.runs_in.has(stay.state) { continue }
+    if not runs_in(stay.state) { continue }
     left = clock.limit - elapsed
     if reached is none and stay.elapsed() >= left { reached = stay.since + left }
     elapsed += stay.elapsed()
@@ -44,7 +56,7 @@ pub fn Timeline.read_clock(self, clock: StateClock<State>) -> Reading {
 
   if reached is some(at) { return Reading { elapsed, status: :reached(at) } }
   left = clock.limit - elapsed
-  is_running = clock.runs_in.has(@current().state)
+  is_running = runs_in(@current().state)
   Reading { elapsed, status: if is_running { :running(left) } else { :paused(left) } }
 }
 
@@ -56,11 +68,12 @@ pub fn History.read_clocks(self, clock: StateClock<State>) -> Map<Subject, Readi
     result.get(subject) is some(reading) and clock.is_right(reading, timeline)
   }
 
+  states = Set.of(clock.runs_in)
   var readings = Map<Subject, Reading>()
   for subject, timeline in @timelines {
     invariant readings.keys() == @timelines.keys()[..@timelines.size - _rest.size()]
 
-    readings[subject] = timeline.read_clock(clock)
+    readings[subject] = timeline.run_clock(clock, state => states.has(state))
   }
 
   readings

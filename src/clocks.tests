@@ -45,6 +45,14 @@ test "a limit of zero is reached by a stay that begins at the closing time" {
     == Reading { elapsed: 0s, status: :reached(hour(9)) }
 }
 
+test "a timeline's clock is read the same way with few stays or many" {
+  count = each(few_stays, few_stays + 2)
+  rows = List.filled_by(count, i => ("a", i, if i % 2 == 0 { "open" } else { "held" }))
+  timeline = history_of(rows, closing: count).timelines["a"]
+  expect timeline.read_clock(StateClock { runs_in: ["open"], limit: 3h })
+    == Reading { elapsed: count / 2 * 1h, status: :reached(hour(5)) }
+}
+
 test "a limit can't be negative" { expect Limit.of(-1us) is none }
 
 test "each subject has a clock of its own" {

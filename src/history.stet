@@ -54,6 +54,7 @@ pub fn History.new(
   claim result.anomalies.sorted((a, b) => a.change < b.change)
 
   groups = positions_by_subject(changes)
+  ranks = policy.simultaneous.ranks()
   var history = History<Subject, State> { closing, timelines: Map(), anomalies: [] }
   for i in 0..groups.size {
     invariant history.closing == closing
@@ -65,7 +66,7 @@ pub fn History.new(
         == Int(input.is_true(anomaly) and groups.keys()[..i].has(changes[anomaly.change].subject))
     }
 
-    history.add_subject(groups.key_at(i), groups.value_at(i), changes, policy)
+    history.add_subject(groups.key_at(i), groups.value_at(i), changes, policy, ranks)
   }
 
   prove every subject, timeline in history.timelines {
@@ -91,10 +92,12 @@ fn History.add_subject(
   positions: [Size],
   changes: [Change<Subject, State>],
   policy: Policy<State>,
+  ranks: Map<State, Int>,
 ) {
   spec input = Input { changes, closing: old @closing, policy }
 
   proved require input.is_group(positions, subject) and not @timelines.has(subject)
+  proved require policy.simultaneous.has_ranks(ranks)
   claim @timelines.keys()
     == (old @timelines).keys()
       + if has_started(subject, changes, @closing) { [subject] } else { [] }
@@ -109,7 +112,7 @@ fn History.add_subject(
         + Int(input.is_true(anomaly) and changes[anomaly.change].subject == subject)
   }
 
-  trail = follow(proof_only(subject), positions, changes, @closing, policy)
+  trail = follow(proof_only(subject), positions, changes, @closing, policy, ranks)
   @anomalies.extend(trail.anomalies)
   if trail.moves.is_empty() { return }
   timeline = Timeline.new(trail.moves, @closing)

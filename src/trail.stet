@@ -18,10 +18,11 @@ fn follow<Subject: Key + Copy + Owned, State: Key + Copy + Owned>(
   changes: [Change<Subject, State>],
   closing: Moment,
   policy: Policy<State>,
+  ranks: Map<State, Int>,
 ) -> Trail<State> {
   spec input = Input { changes, closing, policy }
 
-  proved require input.is_group(positions, subject)
+  proved require input.is_group(positions, subject) and policy.simultaneous.has_ranks(ranks)
   claim every move in result.moves { input.starts_stay(move.change) }
   claim every position in positions {
     if input.starts_stay(position) { result.has_move(position) }
@@ -45,7 +46,7 @@ fn follow<Subject: Key + Copy + Owned, State: Key + Copy + Owned>(
   }
 
   var ordered = copy positions, trail = Trail<State> {}
-  sort_for_applying(edit ordered, changes, policy.simultaneous)
+  sort_for_applying(edit ordered, changes, policy.simultaneous, ranks)
   prove input.is_group(ordered, subject) and input.is_in_turn_order(ordered)
   proof if ordered.size > 0 { neighbors_in_turn(input, ordered, subject, 0) }
   for done, position in ordered {
