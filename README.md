@@ -84,10 +84,11 @@ What becomes of your changes:
 - A change that's listed as `:already_in_state` falls inside a stay in that state, which began earlier.
 
 The reports:
-- A stay's visit number counts the subject's stays in that state so far. Each of a state's four tallies has exactly the number and the time of its kind of stay, so a stay in progress is never totaled as finished.
+- A stay's visit number counts the subject's stays in that state so far, and `is_return()` is true from the second on. Each of a state's four tallies has exactly the number and the time of its kind of stay, so a stay in progress is never totaled as finished.
 - `all()` and `plus()` add up their tallies exactly. `time()` is exact, or none if it's too long. `mean()` is rounded down to a microsecond, and is none just when there are no stays.
 - A clock shows exactly the time spent in its states. A limit is reported as reached exactly when it was: at the first moment that the clock showed it or, for a limit of zero, when the clock first ran.
 - Timelines and clock readings have exactly the started subjects, in the order that your list first names them. Totals and head counts have exactly the states that those subjects stayed in, in the order that their stays first have them. Anomalies are in the order of your list, and head counts in the order that you asked for them.
+- `state_at` and `head_counts` fail just when you ask about a moment after the closing time, and `AfterClosing` holds such a moment of yours and the closing time.
 - No index is out of range, and no arithmetic overflows.
 
 ### Where the proofs stop

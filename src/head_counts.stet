@@ -16,6 +16,10 @@ pub fn HeadCount.in_state(self, state: read State) -> Int {
 // for many moments at once.
 pub fn History.head_counts(self, moments: [Moment]) -> List<HeadCount<State>> fails AfterClosing {
   claim fails == moments.any(at => at > @closing)
+  claim if fails AfterClosing(late) {
+    moments.has(late.at) and late.at > @closing and late.closing == @closing
+  }
+
   claim if succeeds { result.size == moments.size }
   claim if succeeds {
     every i, count in result { count.at == moments[i] }

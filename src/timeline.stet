@@ -26,7 +26,11 @@ pub data Stay<State: Key + Copy + Owned> {
   change: Size,
 } where since <= end.moment()
 
-pub fn Stay.is_return(self) -> Bool { @visit > 1 }
+pub fn Stay.is_return(self) -> Bool {
+  claim result == (@visit >= 2)
+
+  @visit > 1
+}
 
 pub fn Stay.is_finished(self) -> Bool {
   claim result == (@end is not :in_progress(_))
@@ -148,6 +152,7 @@ pub fn Timeline.current(self) -> read Stay<State> {
 // The subject's state at a moment, or none if it hadn't started.
 pub fn Timeline.state_at(self, at: Moment) -> State? fails AfterClosing {
   claim fails == (at > @closing)
+  claim if fails AfterClosing(late) { late.at == at and late.closing == @closing }
   claim if succeeds { (result is none) == (at < @started()) }
   claim if succeeds {
     every stay in @stays {
