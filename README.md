@@ -89,7 +89,7 @@ The reports:
 - A clock shows exactly the time spent in its states. A limit is reported as reached exactly when it was: at the first moment that the clock showed it or, for a limit of zero, when the clock first ran.
 - Timelines and clock readings have exactly the started subjects, in the order that your list first names them. Totals and head counts have exactly the states that those subjects stayed in, in the order that their stays first have them. Anomalies are in the order of your list, and head counts in the order that you asked for them.
 - `state_at` and `head_counts` fail just when you ask about a moment after the closing time, and `AfterClosing` holds such a moment of yours and the closing time.
-- No index is out of range, and no arithmetic overflows.
+- No index is out of range, and no arithmetic overflows. Every call ends, and only `Tally.plus` can panic.
 
 ### Where the proofs stop
 - They're checked for four pairs of subject and state: Ints, Texts, a Text with a plain variant as in the example, and a record with a variant that holds values. Other types run the same code, but have no proof here. To add a pair, see proved.stet.
@@ -98,7 +98,7 @@ The reports:
 
 ### What's checked at run time
 - A clock's limit can't be negative, so use `Limit.of` on one from outside.
-- `Tally.plus` panics past 2^56 stays, which is more than a history can hold. That's the one `panic` that `stet add` mentions.
+- `Tally.plus`, which `totals()` and `all()` use, panics past 2^56 stays, which is more than a history can hold. That's the one `panic` that `stet add` mentions.
 
 ### What's only tested
 - `hours()`, which is a float, and the wording of `AfterClosing`.

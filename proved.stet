@@ -12,8 +12,9 @@ pub fn use_with_text(
   closing: Moment,
   policy: Policy<Text>,
   clock: StateClock<Text>,
+  moments: [Moment],
 ) {
-  use_every_call(changes, closing, policy, clock)
+  use_every_call(changes, closing, policy, clock, moments)
 }
 
 pub fn use_with_ints(
@@ -21,8 +22,9 @@ pub fn use_with_ints(
   closing: Moment,
   policy: Policy<Int>,
   clock: StateClock<Int>,
+  moments: [Moment],
 ) {
-  use_every_call(changes, closing, policy, clock)
+  use_every_call(changes, closing, policy, clock, moments)
 }
 
 pub fn use_with_text_and_variants(
@@ -30,8 +32,9 @@ pub fn use_with_text_and_variants(
   closing: Moment,
   policy: Policy<Status>,
   clock: StateClock<Status>,
+  moments: [Moment],
 ) {
-  use_every_call(changes, closing, policy, clock)
+  use_every_call(changes, closing, policy, clock, moments)
 }
 
 pub fn use_with_records_and_variants(
@@ -39,8 +42,9 @@ pub fn use_with_records_and_variants(
   closing: Moment,
   policy: Policy<Place>,
   clock: StateClock<Place>,
+  moments: [Moment],
 ) {
-  use_every_call(changes, closing, policy, clock)
+  use_every_call(changes, closing, policy, clock, moments)
 }
 
 fn use_every_call<Subject: Key + Copy + Owned, State: Key + Copy + Owned>(
@@ -48,13 +52,31 @@ fn use_every_call<Subject: Key + Copy + Owned, State: Key + Copy + Owned>(
   closing: Moment,
   policy: Policy<State>,
   clock: StateClock<State>,
+  moments: [Moment],
 ) {
+  // The package's other claims are about calls that return, so they'd allow a panic or a hang.
+  claim never panics except [dwell.Tally.plus]
+  claim terminates
+
   history = History.new(changes, closing, policy)
-  counts = history.head_counts([closing])
-  _ = (history.totals(), history.read_clocks(clock))
+  counts = history.head_counts(moments) catch _ { [] }
+
+  // The clock's states can be any at all, including those that nobody stayed in.
+  for state in clock.runs_in { _ = counts.map(count => count.in_state(state)) }
+
+  _ = history.read_clocks(clock)
+  for _, totals in history.totals() {
+    tally = totals.all()
+    _ = (tally.time(), tally.hours(), tally.mean())
+  }
+
   for _, timeline in history.timelines {
-    _ = (timeline.totals(), timeline.started(), timeline.state_at(closing))
-    _ = counts.map(count => count.in_state(timeline.current().state))
+    _ = (timeline.totals(), timeline.started(), timeline.current(), timeline.read_clock(clock))
+    for at in moments {
+      _ = timeline.state_at(at) catch _ { none }
+    }
+
+    for stay in timeline.stays { _ = (stay.elapsed(), stay.is_finished(), stay.is_return()) }
 
     // Nothing here needs these lemmas, but citing them has them proved for these types.
     proof {
