@@ -5,6 +5,9 @@
 - **Does a state that's entered and left at one moment count as a visit?** Taken as no. It makes no stay, a later visit isn't a return, and its change is listed.
 - **Has a clock reached its limit if it stops exactly on it?** Taken as yes. A caller who wants "went over" compares the reading's `elapsed` with the limit.
 - **Does a final state, such as "delivered", end the trail?** Taken as no, since the stays have to add up to the closing time. That stay is in progress like any other last stay.
+- **Is a change that's delivered again a duplicate, if another came between at that moment?** Taken as no, since the subject may really have gone back. So open→held, held→done and a retry of open→held, all at one moment, end in held under list order and `:apply`. Dropping every identical copy would end in done.
+- **Should `previous` help to order simultaneous changes?** Taken as no, so only the policy does. If held→done is listed before open→held at one moment, list order ends in held, and lists a contradiction. Following the chain would end in done.
+- **Should `:skip` recover after a missing change?** Taken as no. If open→held is lost, the subject stays open, and each later change is skipped and listed, until one comes from open or has no `previous`. It could instead believe a change that follows on from a skipped one.
 
 ## Rules that must always hold
 1. A subject's stays add up exactly to the time from its first change to the closing time.

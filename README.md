@@ -80,7 +80,7 @@ What becomes of your changes:
 - Every change starts a stay or is listed, and every stay has the subject, moment and state of a change that you gave.
 - The changes that start a stay are exactly those that the policy applies last at their moment, unless the subject was in that state already.
 - Each reason in the table that's true of a change is listed once, and no other is listed.
-- Up to the closing time, a change that's alone at its moment, or last there in the policy's order, puts its subject in its state, if it has no `previous` or the policy is `:apply`. Under `:skip`, one that's alone takes effect if its `previous` is right, and otherwise leaves the subject where it was.
+- Up to the closing time, a change that's alone at its moment, or last there in the policy's order, puts its subject in its state, if it has no `previous` or the policy is `:apply`. Under `:skip`, once the subject has started, one that's alone takes effect if its `previous` is right, and otherwise leaves the subject where it was.
 - A change that's listed as `:already_in_state` falls inside a stay in that state, which began earlier.
 
 The reports:
