@@ -1,13 +1,7 @@
 # Notes
 
 ## Open questions about the spec
-- **What makes a change contradictory?** Taken to mean that it names the state it came from, and the subject wasn't in that state. There's no table of allowed moves.
-- **Does a state that's entered and left at one moment count as a visit?** Taken as no. It makes no stay, a later visit isn't a return, and its change is listed.
-- **Has a clock reached its limit if it stops exactly on it?** Taken as yes. A caller who wants "went over" compares the reading's `elapsed` with the limit.
-- **Does a final state, such as "delivered", end the trail?** Taken as no, since the stays have to add up to the closing time. That stay is in progress like any other last stay.
-- **Is a change that's delivered again a duplicate, if another came between at that moment?** Taken as no, since the subject may really have gone back. So open→held, held→done and a retry of open→held, all at one moment, end in held under list order and `:apply`. Dropping every identical copy would end in done.
-- **Should `previous` help to order simultaneous changes?** Taken as no, so only the policy does. If held→done is listed before open→held at one moment, list order ends in held, and lists a contradiction. Following the chain would end in done.
-- **Should `:skip` recover after a missing change?** Taken as no. If open→held is lost, the subject stays open, and each later change is skipped and listed, until one comes from open or has no `previous`. It could instead believe a change that follows on from a skipped one.
+- **Should a clock with no calendar give a due moment too?** Taken as no, since programs that use none have to work unchanged, and they compare and print whole readings. Such a clock is due at the closing time plus its time left.
 
 ## Rules that must always hold
 1. A subject's stays add up exactly to the time from its first change to the closing time.
@@ -18,12 +12,24 @@
 6. A clock counts only time in its chosen states, and reaches its limit neither early nor late.
 7. A change takes effect unless it's after the closing time, a duplicate, superseded, or a contradiction that the policy skips.
 8. Each listed reason is true, in the words of README.md's table.
+9. A moment is working time exactly when the zone's clock then shows a time inside a span of that local date, in the years 0 to 9999.
+10. A subject's stays' working times add up exactly to the working time from its first change to the closing time, and none is longer than its stay.
+11. A clock with a calendar counts only working time in its states, and reaches its limit neither early nor late.
+12. A due moment comes true: close the history then, with no further change, and the clock is reached at exactly that moment.
 
 ## Other rules
+- A change is contradictory only if it names the state it came from, and the subject wasn't in that state. There's no table of allowed moves.
+- A state that's entered and left at one moment isn't a visit. It makes no stay, a later visit isn't a return, and its change is listed.
+- A clock that stops exactly on its limit has reached it. A caller who wants "went over" compares the reading's `elapsed` with the limit.
+- A final state, such as "delivered", doesn't end the trail. That stay is in progress like any other last stay.
+- A retry isn't a duplicate if another change came between at that moment. So open→held, held→done and a retry of open→held, all at one moment, end in held under list order and `:apply`.
+- Only the policy orders simultaneous changes, and `previous` doesn't. If held→done is listed before open→held at one moment, list order ends in held, and lists a contradiction.
+- `:skip` doesn't recover after a lost change. If open→held is lost, the subject stays open, and each later change is skipped and listed, until one comes from open or has no `previous`.
 - A subject's first change is never a contradiction, whatever its `previous` says.
 - A subject whose changes are all after the closing time has no timeline and no clock reading.
 - Leaving a state and coming back at the same moment doesn't break the stay.
 - Of a subject's changes at one moment, only the last that's applied can be `:already_in_state`. An earlier one is superseded, even if it only repeated the subject's state, and a second copy is a duplicate.
-- A clock is never reset, and keeps counting after its limit. A limit of zero is reached when the clock first runs, and a limit can't be negative.
+- A clock is never reset, and keeps counting after its limit. A limit of zero is reached when the clock first runs or, with a calendar, at the first working moment in one of its states. A limit can't be negative.
 - Subjects come in the order in which the list first names them. States come in the order in which those subjects' stays first have them.
 - Anomalies are in the order of the list of changes, and head counts in the order of the moments asked for.
+- A calendar with several faults is refused for just one of them. A date that's given twice is refused even if its spans are the same.
