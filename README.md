@@ -57,9 +57,11 @@ A subject's changes are applied oldest first. Those at the same moment are appli
 - `:in_reverse_list_order` suits an export that's newest first.
 - `:in_state_order([:open, :waiting, :closed])` follows your workflow. States that you leave out go first, and any ties that remain go in list order.
 
+For a log with retries, or in no order, use `:in_state_order` and name every state. The stays are then the same however the list is ordered, and however often a change is repeated with its own moment. The list orders don't suit such a log: a retry that comes after another change at that moment isn't a duplicate, and `previous` never orders changes. The price is that a subject who really went backward within one moment ends in the later state.
+
 A change may name the state that it came from, as `previous`. If the subject was in another state, the change is a contradiction. `contradictory` says what happens then:
 - `:apply` believes the new state, which suits a log with gaps.
-- `:skip` leaves the subject where it was, which suits a log with stale writes. After a real gap, it goes on skipping until a change agrees with that state or has no `previous`.
+- `:skip` leaves the subject where it was, which suits a log with stale writes. It doesn't recover after a lost change, but goes on skipping until a change agrees with that state or has no `previous`.
 
 | An anomaly's reason | What happened to the change |
 |-|-|
@@ -104,6 +106,7 @@ The reports:
 - `hours()`, which is a float, and the wording of `AfterClosing`.
 - That when a change is listed twice, its contradiction comes first.
 - That delivering every change twice in a row leaves the totals as they were.
+- That with every state in `:in_state_order`, retries and the list's order change no stay.
 - That a call's work grows little faster than its input and its answer, even with as many states as changes.
 - That the example above runs in a program that has just added the package.
 
