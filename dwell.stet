@@ -6,7 +6,7 @@ pub module
 import time { Date }
 
 part src/changes, src/clocks, src/head_counts, src/history, src/timeline, src/totals, src/trail
-part src/hours
+part src/hours, src/weekly
 
 // These have no code that runs.
 part src/order, src/promises, src/rules, proofs/promises, proofs/rules

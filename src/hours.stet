@@ -6,6 +6,8 @@ part of dwell
 // It includes its start, and not its end.
 pub data Span { start: Duration, end: Duration }
 
+fn Span.covers(self, time_of_day: Duration) -> Bool { @start <= time_of_day < @end }
+
 // Each weekday's spans. They may be in any order, and may overlap.
 pub data Week {
   monday: List<Span> = [],

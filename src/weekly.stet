@@ -1,0 +1,38 @@
+// A week's spans, repeated without end, for measuring any stretch of local time in one step.
+
+part of dwell
+
+const minute_micros = 60_000_000
+const day_minutes = 24 * 60
+const day_micros = day_minutes * minute_micros
+const week_minutes = 7 * day_minutes
+
+// What a zone's clock shows, in microseconds from 00:00 on 1 January 1970. This has room for any
+// Moment at any offset.
+type LocalMicros = Int where -(1 << 60) <= it <= 1 << 60
+
+// `worked` has the number of working minutes before each minute of the week, and then the week's
+// total. These weeks start on Thursday, as 1970 did.
+type Weekly { worked: List<Int> }
+
+fn Weekly.new(week: Week) -> Weekly {
+  var worked: List<Int> = [0]
+  for minute in 0..week_minutes {
+    spans = week.on(weekday_of(minute / day_minutes))
+    worked.push(worked[minute] + Int(spans.any(span => span.covers(minute % day_minutes * 1m))))
+  }
+
+  Weekly { worked }
+}
+
+// The weekday of a day that's counted from 1 January 1970.
+fn weekday_of(day: Int) -> Weekday { Weekday.all[(day.floor_mod(7) + Int(Weekday.thursday)) % 7] }
+
+// The working microseconds from 1970 to a local time, which are negative for an earlier one.
+fn Weekly.worked_by(self, local: LocalMicros) -> Int {
+  minutes = local.floor_div(minute_micros)
+  minute = minutes.floor_mod(week_minutes)
+  whole = minutes.floor_div(week_minutes) * @worked[week_minutes] + @worked[minute]
+  is_working = @worked[minute + 1] > @worked[minute]
+  whole * minute_micros + if is_working { local.floor_mod(minute_micros) } else { 0 }
+}
