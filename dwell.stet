@@ -4,9 +4,10 @@
 pub module
 
 import time { Date }
+import zone { OffsetSeconds, Zone }
 
 part src/changes, src/clocks, src/head_counts, src/history, src/timeline, src/totals, src/trail
-part src/hours, src/weekly
+part src/calendar, src/hours, src/weekly
 
 // These have no code that runs.
 part src/order, src/promises, src/rules, proofs/promises, proofs/rules

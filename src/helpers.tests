@@ -1,5 +1,7 @@
 import time { Date }
-import ../dwell { Change, History, Policy, Span, Week }
+import tzdata
+import zone { Zone }
+import ../dwell { Calendar, Change, History, Policy, Span, SpecialDate, Week }
 
 pub fn hour(n: Int) -> Moment { Moment.epoch() + n * 1h }
 
@@ -20,4 +22,22 @@ pub fn span(start: Duration, end: Duration) -> Span { Span { start, end } }
 pub fn office_week() -> Week {
   day = [span(9h, 17h)]
   Week { monday: day, tuesday: day, wednesday: day, thursday: day, friday: day }
+}
+
+pub fn london_zone() -> Zone {
+  tzdata.load("Europe/London") else panic("London has no zone")
+}
+
+// The calendar of the ticket's cases.
+pub fn office(special_dates: [SpecialDate] = []) -> Calendar {
+  Calendar.new(london_zone(), office_week(), special_dates)
+}
+
+// These two read a time such as "2027-01-08 16:00".
+pub fn utc(text: Str) -> Moment { moment_in(Zone.new_utc(), text) }
+pub fn london(text: Str) -> Moment { moment_in(london_zone(), text) }
+
+fn moment_in(place: Zone, text: Str) -> Moment {
+  :unique(at) = zone.parse("%F %R", text)?.moment_in(place) else panic("a test has a bad time")
+  at
 }
