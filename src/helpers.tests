@@ -14,6 +14,24 @@ pub fn history_of(rows: [(Str, Int, Str)], closing: Int) -> History<Text, Text> 
   })
 }
 
+// Builds the history of one subject, "ticket", from (moment, state) rows.
+pub fn ticket(rows: [(Moment, Str)], closing: Moment) -> History<Text, Text> {
+  changes = rows.map(((at, state)) => Change<Text, Text> { subject: "ticket", at, state })
+  History.new(changes, closing, Policy { simultaneous: :in_list_order, contradictory: :apply })
+}
+
+// Open from Friday afternoon, waiting from Saturday, and open again from Sunday to Monday morning.
+pub fn weekend_ticket() -> History<Text, Text> {
+  ticket(
+    [
+      (london("2027-01-08 16:00"), "open"),
+      (london("2027-01-09 10:00"), "waiting"),
+      (london("2027-01-10 12:00"), "open"),
+    ],
+    closing: london("2027-01-11 11:00"),
+  )
+}
+
 pub fn date(text: Str) -> Date { Date.parse(text) else panic("a test has a bad date") }
 
 pub fn span(start: Duration, end: Duration) -> Span { Span { start, end } }

@@ -46,6 +46,11 @@ pub fn Stay.elapsed(self) -> Duration {
   @end.moment() - @since
 }
 
+// The part of `elapsed()` that was working time.
+pub fn Stay.working_time(self, calendar: Calendar) -> Duration {
+  calendar.working_time(@since, @end.moment())
+}
+
 // At the moment of a change, the subject is already in its new state.
 pub spec fn Stay.covers(self, at: Moment) -> Bool {
   match @end {

@@ -69,26 +69,48 @@ pub fn Totals.all(self) -> Tally {
 
 // The totals for each state that this subject has stayed in.
 pub fn Timeline.totals(self) -> Map<State, Totals> {
-  claim every kind: Kind<State> { kind.stays_in(result) == kind.count(@stays) }
-  claim every kind: Kind<State> { kind.micros_in(result) == kind.micros(@stays) }
-  claim result.keys() == with_states([], @stays)
+  claim @has_totals(result, :all_time)
+
+  @totals_by(:all_time)
+}
+
+// The same stays as `totals()`, with only their working time.
+pub fn Timeline.working_totals(self, calendar: Calendar) -> Map<State, Totals> {
+  claim @has_totals(result, :working_time(calendar))
+
+  @totals_by(:working_time(calendar))
+}
+
+fn Timeline.totals_by(self, measure: Measure) -> Map<State, Totals> {
+  claim @has_totals(result, measure)
 
   var totals = Map<State, Totals>()
-  add_stays(edit totals, @stays)
+  add_stays(edit totals, @stays, measure)
   totals
+}
+
+spec fn Timeline.has_totals(self, totals: Map<State, Totals>, measure: Measure) -> Bool {
+  (every kind: Kind<State> { kind.stays_in(totals) == kind.count(@stays) })
+    and (every kind: Kind<State> { kind.micros_in(totals) == kind.micros(@stays, measure) })
+    and totals.keys() == with_states([], @stays)
 }
 
 // The totals for each state that any subject has stayed in.
 pub fn History.totals(self) -> Map<State, Totals> {
-  claim every kind: Kind<State> {
-    kind.stays_in(result) == @timelines.values().sum(timeline => kind.count(timeline.stays))
-  }
+  claim @has_totals(result, :all_time)
 
-  claim every kind: Kind<State> {
-    kind.micros_in(result) == @timelines.values().sum(timeline => kind.micros(timeline.stays))
-  }
+  @totals_by(:all_time)
+}
 
-  claim result.keys() == states_in_order(@timelines.values())
+// The same stays as `totals()`, with only their working time.
+pub fn History.working_totals(self, calendar: Calendar) -> Map<State, Totals> {
+  claim @has_totals(result, :working_time(calendar))
+
+  @totals_by(:working_time(calendar))
+}
+
+fn History.totals_by(self, measure: Measure) -> Map<State, Totals> {
+  claim @has_totals(result, measure)
 
   var totals = Map<State, Totals>()
   for i in 0..@timelines.size {
@@ -99,22 +121,37 @@ pub fn History.totals(self) -> Map<State, Totals> {
     // The time is also that of the timelines so far.
     invariant every kind: Kind<State> {
       kind.micros_in(totals)
-        == @timelines.values()[..i].sum(timeline => kind.micros(timeline.stays))
+        == @timelines.values()[..i].sum(timeline => kind.micros(timeline.stays, measure))
     }
 
-    add_stays(edit totals, @timelines.value_at(i).stays)
+    add_stays(edit totals, @timelines.value_at(i).stays, measure)
   }
 
   totals
 }
 
-fn add_stays<State: Key + Copy + Owned>(edit totals: Map<State, Totals>, stays: [Stay<State>]) {
+spec fn History.has_totals(self, totals: Map<State, Totals>, measure: Measure) -> Bool {
+  timelines = @timelines.values()
+  (every kind: Kind<State> {
+    kind.stays_in(totals) == timelines.sum(timeline => kind.count(timeline.stays))
+  })
+    and (every kind: Kind<State> {
+      kind.micros_in(totals) == timelines.sum(timeline => kind.micros(timeline.stays, measure))
+    })
+    and totals.keys() == states_in_order(timelines)
+}
+
+fn add_stays<State: Key + Copy + Owned>(
+  edit totals: Map<State, Totals>,
+  stays: [Stay<State>],
+  measure: Measure,
+) {
   claim every kind: Kind<State> {
     kind.stays_in(totals) == kind.stays_in(old totals) + kind.count(stays)
   }
 
   claim every kind: Kind<State> {
-    kind.micros_in(totals) == kind.micros_in(old totals) + kind.micros(stays)
+    kind.micros_in(totals) == kind.micros_in(old totals) + kind.micros(stays, measure)
   }
 
   claim totals.keys() == with_states((old totals).keys(), stays)
@@ -126,17 +163,17 @@ fn add_stays<State: Key + Copy + Owned>(edit totals: Map<State, Totals>, stays: 
     }
 
     invariant every kind: Kind<State> {
-      kind.micros_in(totals) == kind.micros_in(old totals) + kind.micros(stays[..i])
+      kind.micros_in(totals) == kind.micros_in(old totals) + kind.micros(stays[..i], measure)
     }
 
-    totals.get_or_insert(stay.state, Totals {}).add(stay)
+    totals.get_or_insert(stay.state, Totals {}).add(stay, measure)
   }
 }
 
-fn Totals.add<State: Key + Copy + Owned>(edit self, stay: Stay<State>) {
+fn Totals.add<State: Key + Copy + Owned>(edit self, stay: Stay<State>, measure: Measure) {
   edit visits = if stay.is_return() { @returns } else { @first_visits }
   edit tally = if stay.is_finished() { visits.finished } else { visits.in_progress }
-  tally = tally.plus(Tally { stays: 1, micros: stay.elapsed().micros() })
+  tally = tally.plus(Tally { stays: 1, micros: measure.length(stay).micros() })
 }
 
 // The claims above are about each kind of stay that has a tally of its own.
@@ -150,8 +187,8 @@ spec fn Kind.has(self, stay: Stay<State>) -> Bool {
 
 spec fn Kind.count(self, stays: [Stay<State>]) -> Int { stays.count(stay => @has(stay)) }
 
-spec fn Kind.micros(self, stays: [Stay<State>]) -> Int {
-  stays.sum(stay => if @has(stay) { stay.elapsed().micros() } else { 0 })
+spec fn Kind.micros(self, stays: [Stay<State>], measure: Measure) -> Int {
+  stays.sum(stay => if @has(stay) { measure.length(stay).micros() } else { 0 })
 }
 
 spec fn Kind.tally(self, totals: Totals) -> Tally {

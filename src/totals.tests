@@ -1,4 +1,4 @@
-import ./helpers { history_of }
+import ./helpers { history_of, office, office_week, ticket, utc, weekend_ticket }
 
 fn two_tickets() -> History<Text, Text> {
   history_of(
@@ -60,4 +60,25 @@ test "a total that's too long for a Duration, or even an Int, is still exact" {
   expect all.time() is none
   expect all.hours() == F64(subjects * hours)
   expect all.mean() == hours * 1h
+}
+
+test "working totals leave out nights and weekends, but no stay" {
+  history = weekend_ticket()
+  working = history.working_totals(office())
+  expect working.keys() == ["open", "waiting"]
+  expect working["open"].first_visits.finished.pair() == (1, 1h)
+  expect working["open"].returns.in_progress.pair() == (1, 2h)
+  expect working["waiting"].first_visits.finished.pair() == (1, 0h)
+  expect history.timelines["ticket"].working_totals(office()) == working
+
+  plain = history.totals()
+  expect plain["open"].first_visits.finished.pair() == (1, 18h)
+  expect plain["open"].returns.in_progress.pair() == (1, 23h)
+  expect plain["waiting"].first_visits.finished.pair() == (1, 26h)
+}
+
+test "a stay from the year 1 has its working time" {
+  history = ticket([(utc("0001-01-01 00:00"), "open")], closing: utc("2027-01-04 00:00"))
+  calendar = Calendar.new(Zone.new_utc(), office_week())
+  expect history.timelines["ticket"].current().working_time(calendar) == 4_228_480h
 }

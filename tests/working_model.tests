@@ -1,7 +1,8 @@
 // Compares working time with the slow model in desks.tests.
 
-import dwell { Span }
+import dwell { Change, History, Policy, Span }
 import tzdata
+import ./rows { State, Who }
 import ../src/helpers { span, utc }
 import ./desks { Desk, Hours, Tick, tick }
 
@@ -34,4 +35,42 @@ test "working time matches the model around real clock changes" {
   change = try zone.next_change(utc("{after} 00:00"))
   (from, to) = (change - 3h, change + 3h)
   expect hours.calendar().working_time(from, to) == hours.working_time(from, to, 1s)
+}
+
+data Event { who: Who, at: Tick, state: State }
+
+fn build(events: [Event], closing: Moment) -> History<Who, State> {
+  changes =
+    events.map(event => Change { subject: event.who, at: tick(event.at), state: event.state })
+  History.new(changes, closing, Policy { simultaneous: :in_list_order, contradictory: :apply })
+}
+
+test "working totals match the model" (desk: Desk, events: [Event], closing: Tick) {
+  hours = desk.hours()
+  calendar = hours.calendar()
+  history = build(events, tick(closing))
+  by_state = history.working_totals(calendar)
+  expect by_state.keys() == history.totals().keys()
+
+  stays = history.timelines.values().flat_map(timeline => timeline.stays)
+  for state, totals in by_state {
+    for (is_return, visits) in [(false, totals.first_visits), (true, totals.returns)] {
+      for (is_finished, tally) in [(true, visits.finished), (false, visits.in_progress)] {
+        alike = stays.filter(
+          stay => (stay.state, stay.is_return(), stay.is_finished())
+            == (state, is_return, is_finished)
+        )
+        expect tally.stays == alike.size
+        expect tally.time()
+          == alike.sum(stay => hours.working_time(stay.since, stay.since + stay.elapsed()))
+      }
+    }
+  }
+
+  for _, timeline in history.timelines {
+    whole = hours.working_time(timeline.started(), tick(closing))
+    expect timeline.stays.sum(stay => stay.working_time(calendar)) == whole
+    expect timeline.working_totals(calendar).values().sum(totals => totals.all().micros)
+      == whole.micros()
+  }
 }
