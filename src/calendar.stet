@@ -103,3 +103,26 @@ fn Calendar.worked_by(self, at: Moment) -> Int {
   period.worked
     + (period.pace.worked_by(at, @weekly) - period.pace.worked_by(period.since, @weekly))
 }
+
+// The first moment by which this much working time has passed since `from`, or for 0s, the first
+// working moment from then on. It's none if the working time ends first.
+fn Calendar.deadline(self, from: Moment, left: Limit) -> Moment? {
+  worked = @worked_by(from)
+  if left == 0s { return @moment_of(worked) }
+
+  // The end of the last microsecond may be long before the start of the next.
+  last = try @moment_of(worked + left.micros() - 1)
+  last + 1us
+}
+
+// The working moment that has this many working microseconds before it, if there is one.
+fn Calendar.moment_of(self, worked: Int) -> Moment? {
+  period = @periods[@periods.partition_point(period => period.worked <= worked) - 1]
+  count = period.pace.worked_by(period.since, @weekly) + (worked - period.worked)
+  match period.pace {
+    // The search passes over every idle period but the last, which has no end.
+    :idle => none
+    :busy => Moment.epoch() + count * 1us
+    :weekly(offset) => Moment.epoch() + (@weekly.moment_of(count) - offset * 1_000_000) * 1us
+  }
+}

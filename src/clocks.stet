@@ -19,18 +19,54 @@ pub type ClockStatus =
   | running(Duration)
   | paused(Duration)
 
+// What a clock with a calendar shows. `elapsed` and the time left are working time, but the status
+// is `:running` whenever the subject is in one of the clock's states, even at night.
+pub data WorkingReading {
+  elapsed: Duration,
+  status: ClockStatus,
+  // When a running clock will reach its limit if the subject stays put. It's none for any other
+  // status, or if the working time ends first.
+  due: Moment?,
+}
+
 // For up to this many stays, searching a clock's states is quicker than making a Set of them.
 const few_stays = 32
 
 pub fn Timeline.read_clock(self, clock: StateClock<State>) -> Reading {
   claim clock.is_right(result, self)
 
-  if @stays.size <= few_stays { return @run_clock(clock, state => clock.runs_in.has(state)) }
-  states = Set.of(clock.runs_in)
-  @run_clock(clock, state => states.has(state))
+  @read_clock_by(clock, :all_time)
 }
 
-fn Timeline.run_clock(self, clock: StateClock<State>, runs_in: pure fn(State) -> Bool) -> Reading {
+// Reads a clock that counts only working time, and whose limit is working time too.
+pub fn Timeline.read_working_clock(
+  self,
+  clock: StateClock<State>,
+  calendar: Calendar,
+) -> WorkingReading {
+  @read_clock_by(clock, :working_time(calendar)).with_due(@closing, calendar)
+}
+
+fn Reading.with_due(self, closing: Moment, calendar: Calendar) -> WorkingReading {
+  due = if @status is :running(left) { calendar.deadline(closing, left) } else { none }
+  WorkingReading { elapsed: @elapsed, status: @status, due }
+}
+
+fn Timeline.read_clock_by(self, clock: StateClock<State>, measure: Measure) -> Reading {
+  if @stays.size <= few_stays {
+    return @run_clock(clock, measure, state => clock.runs_in.has(state))
+  }
+
+  states = Set.of(clock.runs_in)
+  @run_clock(clock, measure, state => states.has(state))
+}
+
+fn Timeline.run_clock(
+  self,
+  clock: StateClock<State>,
+  measure: Measure,
+  runs_in: pure fn(State) -> Bool,
+) -> Reading {
   proved require every state: State { runs_in(state) == clock.runs_in.has(state) }
   claim clock.is_right(result, self)
 
@@ -50,8 +86,9 @@ fn Timeline.run_clock(self, clock: StateClock<State>, runs_in: pure fn(State) ->
 
     if not runs_in(stay.state) { continue }
     left = clock.limit - elapsed
-    if reached is none and stay.elapsed() >= left { reached = stay.since + left }
-    elapsed += stay.elapsed()
+    length = measure.length(stay)
+    if reached is none and length >= left { reached = measure.reached_in(stay, left) }
+    elapsed += length
   }
 
   if reached is some(at) { return Reading { elapsed, status: :reached(at) } }
@@ -73,7 +110,23 @@ pub fn History.read_clocks(self, clock: StateClock<State>) -> Map<Subject, Readi
   for subject, timeline in @timelines {
     invariant readings.keys() == @timelines.keys()[..@timelines.size - _rest.size()]
 
-    readings[subject] = timeline.run_clock(clock, state => states.has(state))
+    readings[subject] = timeline.run_clock(clock, :all_time, state => states.has(state))
+  }
+
+  readings
+}
+
+// The same, for a clock that counts only working time.
+pub fn History.read_working_clocks(
+  self,
+  clock: StateClock<State>,
+  calendar: Calendar,
+) -> Map<Subject, WorkingReading> {
+  states = Set.of(clock.runs_in)
+  var readings = Map<Subject, WorkingReading>()
+  for subject, timeline in @timelines {
+    reading = timeline.run_clock(clock, :working_time(calendar), state => states.has(state))
+    readings[subject] = reading.with_due(@closing, calendar)
   }
 
   readings

@@ -36,3 +36,12 @@ fn Weekly.worked_by(self, local: LocalMicros) -> Int {
   is_working = @worked[minute + 1] > @worked[minute]
   whole * minute_micros + if is_working { local.floor_mod(minute_micros) } else { 0 }
 }
+
+// The working microsecond at which `worked_by` gives this count.
+fn Weekly.moment_of(self, worked: Int) -> LocalMicros {
+  minutes = worked.floor_div(minute_micros)
+  in_week = minutes.floor_mod(@worked[week_minutes])
+  weeks = minutes.floor_div(@worked[week_minutes])
+  minute = @worked.partition_point(before => before <= in_week) - 1
+  (weeks * week_minutes + minute) * minute_micros + worked.floor_mod(minute_micros)
+}

@@ -1,10 +1,10 @@
 // Compares working time with the slow model in desks.tests.
 
-import dwell { Change, History, Policy, Span }
+import dwell { Change, ClockStatus, History, Policy, Span, StateClock, Timeline }
 import tzdata
 import ./rows { State, Who }
 import ../src/helpers { span, utc }
-import ./desks { Desk, Hours, Tick, tick }
+import ./desks { Desk, Hours, Tick, step, tick }
 
 test "working time matches the model" (desk: Desk, from: Tick) {
   hours = desk.hours()
@@ -72,5 +72,62 @@ test "working totals match the model" (desk: Desk, events: [Event], closing: Tic
     expect timeline.stays.sum(stay => stay.working_time(calendar)) == whole
     expect timeline.working_totals(calendar).values().sum(totals => totals.all().micros)
       == whole.micros()
+  }
+}
+
+// Lives through a timeline one step at a time, and returns the clock's time and when it was
+// reached.
+fn live(
+  timeline: Timeline<State>,
+  clock: StateClock<State>,
+  hours: Hours,
+  until: Moment,
+) -> (Duration, Moment?) {
+  var shown = 0s, reached: Moment? = none, at = timeline.started()
+  loop {
+    state = timeline.state_at(min(at, timeline.closing)) else panic("the subject has started")
+    is_counting = clock.runs_in.has(state) and hours.is_working(at)
+    if reached is none and shown == clock.limit and (shown > 0s or is_counting) { reached = at }
+    if at == until { return (shown, reached) }
+    if is_counting { shown += step }
+    at += step
+  }
+}
+
+test "working clocks match the model, and their due moments come true" (
+  desk: Desk,
+  events: [Event],
+  closing: Tick,
+  runs_in: List<State>,
+) {
+  hours = desk.hours()
+  calendar = hours.calendar()
+  known = events.filter(event => event.at <= closing)
+  history = build(known, tick(closing))
+  for steps in [0, 1, 2, 5] {
+    clock = StateClock { runs_in, limit: steps * step }
+    readings = history.read_working_clocks(clock, calendar)
+    expect readings.keys() == history.timelines.keys()
+
+    for who, timeline in history.timelines {
+      reading = readings[who]
+      expect timeline.read_working_clock(clock, calendar) == reading
+
+      (shown, reached) = live(timeline, clock, hours, tick(closing))
+      left = clock.limit - shown
+      status: ClockStatus = match reached {
+        some(at) => :reached(at)
+        none => if runs_in.has(timeline.current().state) { :running(left) } else { :paused(left) }
+      }
+
+      expect reading.elapsed == shown and reading.status == status
+
+      // Every week has a working step, so the limit is never far off.
+      expect (reading.due is not none) == (status is :running(_))
+      due = reading.due else continue
+      expect live(timeline, clock, hours, due).1 == due
+      expect build(known, due).read_working_clocks(clock, calendar)[who].status == :reached(due)
+      expect build(known, due - 1us).read_working_clocks(clock, calendar)[who].due == due
+    }
   }
 }
