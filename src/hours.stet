@@ -42,14 +42,14 @@ pub type CalendarError = bad_span(BadSpan) | date_given_twice(Date) | no_weekday
 pub data BadSpan { day: CalendarDay, position: Size, fault: SpanFault }
 pub type CalendarDay = weekday(Weekday) | date(Date)
 
-pub table SpanFault    | wording: Literal {
+pub table SpanFault    | wording: Str {
   leaves_the_day       | "isn't within 00:00 to 24:00"
   ends_too_soon        | "doesn't end after it starts"
   not_in_whole_minutes | "isn't in whole minutes"
 }
 
 pub CalendarError is Shown {
-  fn text(self) -> LogLine {
+  fn text(self) -> Text {
     match self {
       :bad_span(bad) => match bad.day {
         :weekday(day) => "the span at position {bad.position} on {day} {bad.fault.wording}"
