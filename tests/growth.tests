@@ -1,7 +1,11 @@
 // Checks that the work doesn't grow much faster than the input.
 
-import dwell { Change, Contradictory, History, Policy, Simultaneous, StateClock }
-import ../src/helpers { hour }
+import dwell {
+  Calendar, Change, Contradictory, History, Policy, Simultaneous, SpecialDate, StateClock,
+}
+import time
+import zone { Offset, Zone }
+import ../src/helpers { hour, office, office_week, span }
 
 // Work that grows with the square of this runs past a test's limit on steps, so don't lift that
 // limit with `set_time_limit`.
@@ -25,6 +29,9 @@ test "a clock can run in many states" {
   history = History.new(parcel_scans(), hour(20), policy)
   readings = history.read_clocks(StateClock { runs_in: every_depot(), limit: 4h })
   expect readings.count((_, reading) => reading.elapsed == 20h) == size / 20
+
+  working = history.read_working_clocks(StateClock { runs_in: every_depot(), limit: 4h }, office())
+  expect working.count((_, reading) => reading.elapsed == 8h) == size / 20
 }
 
 // Makes every call on `count` changes, with a policy and a clock that name every state.
@@ -41,6 +48,7 @@ fn use_every_call(count: Int, subjects: Int, states: Int, moments: Int) {
   })
 
   clock = StateClock { runs_in: names, limit: 4h }
+  calendar = busy_calendar(count / 8)
   orders: List<Simultaneous<Text>> = [
     :in_list_order,
     :in_reverse_list_order,
@@ -57,6 +65,20 @@ fn use_every_call(count: Int, subjects: Int, states: Int, moments: Int) {
       timeline = history.timelines[0]
       _ = (timeline.totals(), timeline.read_clock(clock))
       for now in 0..count { _ = timeline.state_at(hour(now)) }
+
+      _ = (history.working_totals(calendar), history.read_working_clocks(clock, calendar))
+      _ = (timeline.working_totals(calendar), timeline.read_working_clock(clock, calendar))
     }
   }
+}
+
+// A calendar with this many clock changes and special dates, and a date with this many spans.
+fn busy_calendar(count: Int) -> Calendar {
+  offsets = List.filled_by(count, i => (hour(i * 7), Offset { seconds: i % 2 * 3600, name: "" }))
+  special_dates = List.filled_by(count, i => SpecialDate {
+    date: time.date(hour(i * 7919 % count * 24)),
+    spans: List.filled_by(if i == 0 { count } else { 1 }, n => span(n % 24 * 1h, 24h)),
+  })
+
+  Calendar.new(Zone.from_changes(offsets[0].1, offsets), office_week(), special_dates)
 }
