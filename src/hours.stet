@@ -22,6 +22,8 @@ pub data Week {
 pub type Weekday = monday | tuesday | wednesday | thursday | friday | saturday | sunday
 
 fn Week.on(self, weekday: Weekday) -> [Span] {
+  claim result == @numbered(Int(weekday) + 1)
+
   match weekday {
     :monday => @monday
     :tuesday => @tuesday
@@ -62,11 +64,22 @@ pub CalendarError is Shown {
 }
 
 fn check_hours(week: Week, special_dates: [SpecialDate]) fails CalendarError {
+  spec hours = Hours { week, special_dates }
+
+  claim succeeds == hours.are_valid()
+  claim if fails CalendarError(error) { hours.have(error) }
+
   for weekday in Weekday.all { check_spans(week.on(weekday), :weekday(weekday)) }
   if Weekday.all.all(weekday => week.on(weekday).is_empty()) { fail :no_weekday_has_a_span }
 
   var seen = Set<Date>()
-  for special in special_dates {
+  for i, special in special_dates {
+    invariant every date: Date {
+      seen.has(date) == special_dates[..i].any(done => done.date == date)
+    }
+
+    invariant special_dates[..i].all_distinct(done => done.date)
+
     if seen.has(special.date) { fail :date_given_twice(special.date) }
     seen.add(special.date)
     check_spans(special.spans, :date(special.date))
@@ -74,6 +87,11 @@ fn check_hours(week: Week, special_dates: [SpecialDate]) fails CalendarError {
 }
 
 fn check_spans(spans: [Span], day: CalendarDay) fails CalendarError {
+  claim succeeds == are_valid(spans)
+  claim if fails CalendarError(error) {
+    error is :bad_span(bad) and bad.day == day and bad.is_in(spans)
+  }
+
   for position, span in spans {
     if span.fault() is some(fault) { fail :bad_span(BadSpan { day, position, fault }) }
   }

@@ -14,14 +14,34 @@ type LocalMicros = Int where -(1 << 60) <= it <= 1 << 60
 // `worked` has the number of working minutes before each minute of the week, and then the week's
 // total. These weeks start on Thursday, as 1970 did.
 type Weekly { worked: List<Int> }
+  claim @worked.size == week_minutes + 1 and @worked[0] == 0 and @worked[week_minutes] > 0
+  claim every minute in 0..week_minutes { 0 <= @worked[minute + 1] - @worked[minute] <= 1 }
+  claim every minute, before in @worked { 0 <= before <= minute }
 
 fn Weekly.new(week: Week) -> Weekly {
+  proved require week.is_valid()
+  claim every local: LocalMicros { result.covers(local) == week.covers(local) } by {
+    minute_is_whole(week, local)
+    unfold result.covers(local)
+  }
+
   var worked: List<Int> = [0]
   for minute in 0..week_minutes {
+    invariant worked.size == minute + 1 and worked[0] == 0
+    invariant every done, before in worked { 0 <= before <= done }
+    invariant every done in 0..minute {
+      worked[done + 1] == worked[done] + Int(week.covers_minute(done))
+    }
+
+    invariant every done in 0..minute {
+      if week.covers_minute(done) { worked[minute] > 0 }
+    }
+
     spans = week.on(weekday_of(minute / day_minutes))
     worked.push(worked[minute] + Int(spans.any(span => span.covers(minute % day_minutes * 1m))))
   }
 
+  proof some_minute_is_covered(week)
   Weekly { worked }
 }
 
@@ -30,6 +50,13 @@ fn weekday_of(day: Int) -> Weekday { Weekday.all[(day.floor_mod(7) + Int(Weekday
 
 // The working microseconds from 1970 to a local time, which are negative for an earlier one.
 fn Weekly.worked_by(self, local: LocalMicros) -> Int {
+  claim result == @count(local) by {
+    unfold @count(local)
+    unfold @covers(local)
+  }
+
+  claim -(1 << 61) <= result <= 1 << 61
+
   minutes = local.floor_div(minute_micros)
   minute = minutes.floor_mod(week_minutes)
   whole = minutes.floor_div(week_minutes) * @worked[week_minutes] + @worked[minute]
@@ -39,9 +66,13 @@ fn Weekly.worked_by(self, local: LocalMicros) -> Int {
 
 // The working microsecond at which `worked_by` gives this count.
 fn Weekly.moment_of(self, worked: Int) -> LocalMicros {
+  proved require @count(-(1 << 60)) <= worked < @count(1 << 60)
+  claim @covers(result) and @count(result) == worked
+
   minutes = worked.floor_div(minute_micros)
   in_week = minutes.floor_mod(@worked[week_minutes])
   weeks = minutes.floor_div(@worked[week_minutes])
   minute = @worked.partition_point(before => before <= in_week) - 1
+  proof finds_moment(self, worked, minute)
   (weeks * week_minutes + minute) * minute_micros + worked.floor_mod(minute_micros)
 }
