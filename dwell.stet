@@ -11,6 +11,6 @@ part src/calendar, src/hours, src/measure, src/weekly
 
 // These have no code that runs.
 part src/order, src/promises, src/rules, src/working_rules
-part proofs/promises, proofs/rules, proofs/weekly
+part proofs/calendar, proofs/promises, proofs/rules, proofs/weekly
 
 must only panic explicitly

@@ -19,6 +19,9 @@ pub type Calendar {
   // These divide up all of time, oldest first.
   periods: List<Period>,
 }
+  claim @periods.size > 0 and @periods[0].since == first_moment and @periods[0].worked == 0
+  claim @periods[@periods.size - 1].pace is :idle
+  claim are_joined(@periods, @weekly)
 
 // A stretch of time with one pace, which lasts until the next period. `worked` is the working
 // microseconds before it.
@@ -29,23 +32,83 @@ type Pace = idle | busy | weekly(OffsetSeconds)
 
 pub fn Calendar.new(zone: Zone, week: Week, special_dates: [SpecialDate] = []) -> Calendar
     fails CalendarError {
+  spec hours = Hours { week, special_dates }
+
+  claim succeeds == hours.are_valid()
+  claim if fails CalendarError(error) { hours.have(error) }
+  claim if succeeds {
+    every at: Moment { result.is_working(at) == hours.cover(at, zone) }
+  }
+
   check_hours(week, special_dates)
   weekly = Weekly.new(week)
   in_order = special_dates.sorted_by(special => special.date.day_number())
 
   var periods = List<Period>(), since = first_moment, worked = 0
   loop {
+    invariant 0 <= worked <= since.micros() - first_moment.micros()
+    invariant every period in periods { period.since < since }
+    invariant are_joined(periods, weekly)
+    invariant if periods.size == 0 {
+      since == first_moment and worked == 0
+    } else {
+      periods[0].since == first_moment
+        and periods[0].worked == 0
+        and worked == periods[periods.size - 1].worked_by(since.micros(), weekly)
+    }
+
+    invariant every at: Moment {
+      every i, period in periods {
+        if at < since and is_in_period(at.micros(), periods, i) {
+          period.pace.covers(at.micros(), weekly) == hours.cover(at, zone)
+        }
+      }
+    }
+
+    decreases end_of_time - since.micros()
+
     offset = zone.offset_at(since).seconds
-    (pace, local_end) = pace_at(local_micros(since, offset), offset, in_order)
+    (pace, local_end) = pace_at(local_micros(since, offset), offset, in_order, proof_only(hours))
     periods.push(Period { since, worked, pace })
 
     clock_change = zone.next_change(since)?.micros() else end_of_time
+    prove every at: Moment {
+      if since <= at and at.micros() < min(local_end - offset * 1_000_000, clock_change) {
+        pace.covers(at.micros(), weekly) == hours.cover(at, zone)
+      }
+    } by {
+      prove zone.offset_at(at).seconds == offset
+      spec local = local_micros(at, offset)
+      prove weekly.covers(local) == week.covers(local)
+    }
+
     end = Moment.checked_from_micros(min(local_end - offset * 1_000_000, clock_change)) else break
+    proof pace_rises(pace, weekly, since.micros(), end.micros())
     worked += pace.worked_by(end, weekly) - pace.worked_by(since, weekly)
     since = end
   }
 
-  Calendar { weekly, periods }
+  calendar = Calendar { weekly, periods }
+  prove every at: Moment { calendar.is_working(at) == hours.cover(at, zone) } by {
+    spec i = calendar.periods.partition_point(period => period.since <= at) - 1
+    period_covers(calendar, i, at.micros())
+  }
+
+  calendar
+}
+
+pub spec fn Calendar.is_working(self, at: Moment) -> Bool { @covers(at.micros()) }
+
+// How many of the microseconds from one moment up to another are working time.
+pub spec fn Calendar.working_micros(self, from: Moment, to: Moment) -> Int {
+  opaque
+
+  claim result == max(@count(to.micros()) - @count(from.micros()), 0) by {
+    calendar_rises(self, from.micros(), to.micros())
+    calendar_rises(self, to.micros(), from.micros())
+  }
+
+  range_list(from.micros(), to.micros()).count(at => @covers(at))
 }
 
 fn local_micros(at: Moment, offset: OffsetSeconds) -> LocalMicros {
@@ -57,7 +120,17 @@ fn pace_at(
   local: LocalMicros,
   offset: OffsetSeconds,
   in_order: [SpecialDate],
+  hours: ProofOnly<Hours>,
 ) -> (Pace, LocalMicros) {
+  proved require hours.are_valid() and is_permutation(in_order, hours.special_dates)
+  proved require in_order.sorted((a, b) => time.epoch_day(a.date) < time.epoch_day(b.date))
+  proved require local < end_of_time
+  claim local < result.1 and hours.go_at(result.0, local, result.1)
+
+  claim if result.0 is :weekly(kept) { kept == offset }
+  claim result.0 is :idle or result.1 <= (last_day + 1) * day_micros
+
+  proof hours_by_date(hours, in_order)
   day = local.floor_div(day_micros)
   if day < first_day { return (:idle, first_day * day_micros) }
   if day > last_day { return (:idle, end_of_time) }
@@ -74,6 +147,12 @@ fn pace_at(
 
 // The first later time of day at which a span starts or ends, or else the end of the day.
 fn next_edge(spans: [Span], time_of_day: Duration) -> Duration {
+  proved require time_of_day < 24h
+  claim time_of_day < result <= 24h
+  claim every span in spans {
+    not time_of_day < span.start < result and not time_of_day < span.end < result
+  }
+
   var edge = 24h
   for span in spans {
     if span.start > time_of_day { edge = min(edge, span.start) }
@@ -85,6 +164,8 @@ fn next_edge(spans: [Span], time_of_day: Duration) -> Duration {
 
 // A count of working microseconds at this pace. Only the difference between two means anything.
 fn Pace.worked_by(self, at: Moment, weekly: Weekly) -> Int {
+  claim result == @count(at.micros(), weekly) and -(1 << 61) <= result <= 1 << 61
+
   match self {
     :idle => 0
     :busy => at.micros()
@@ -94,35 +175,91 @@ fn Pace.worked_by(self, at: Moment, weekly: Weekly) -> Int {
 
 // The working time between two moments, which is zero if the second isn't later.
 pub fn Calendar.working_time(self, from: Moment, to: Moment) -> Duration {
+  claim result.micros() == @working_micros(from, to)
+  claim 0 <= result.micros() <= max(to.micros() - from.micros(), 0)
+
+  proof calendar_rises(self, from.micros(), to.micros())
+  proof calendar_rises(self, to.micros(), from.micros())
   if to <= from { 0s } else { (@worked_by(to) - @worked_by(from)) * 1us }
 }
 
 // The working microseconds before a moment.
 fn Calendar.worked_by(self, at: Moment) -> Int {
-  period = @periods[@periods.partition_point(period => period.since <= at) - 1]
+  claim result == @count(at.micros()) and 0 <= result <= 1 << 60
+
+  i = @periods.partition_point(period => period.since <= at) - 1
+  period = @periods[i]
+  proof {
+    period_counts(self, 0, first_moment.micros())
+    period_counts(self, i, period.since.micros())
+    period_counts(self, i, at.micros())
+    calendar_rises(self, first_moment.micros(), period.since.micros())
+    calendar_rises(self, first_moment.micros(), at.micros())
+  }
+
   period.worked
     + (period.pace.worked_by(at, @weekly) - period.pace.worked_by(period.since, @weekly))
 }
 
 // The first moment by which this much working time has passed since `from`, or for 0s, the first
 // working moment from then on. It's none if the working time ends first.
-fn Calendar.deadline(self, from: Moment, left: Limit) -> Moment? {
+fn Calendar.deadline(self, from: Moment, left: Duration) -> Moment? {
+  claim if left >= 0s { @is_deadline(result, from, left) }
+
   worked = @worked_by(from)
-  if left == 0s { return @moment_of(worked) }
+  proof calendar_is_ordered(self)
+  if left <= 0s { return @moment_of(worked) }
 
   // The end of the last microsecond may be long before the start of the next.
   last = try @moment_of(worked + left.micros() - 1)
   last + 1us
 }
 
+spec fn Calendar.is_deadline(self, deadline: Moment?, from: Moment, left: Duration) -> Bool {
+  (if deadline is some(at) {
+    from <= at and @working_micros(from, at) == left.micros() and (left > 0s or @is_working(at))
+  })
+    and every earlier: Moment {
+      if from <= earlier and (if deadline is some(at) { earlier < at } else { true }) {
+        if left > 0s {
+          @working_micros(from, earlier) < left.micros()
+        } else {
+          not @is_working(earlier)
+        }
+      }
+    }
+}
+
 // The working moment that has this many working microseconds before it, if there is one.
 fn Calendar.moment_of(self, worked: Int) -> Moment? {
-  period = @periods[@periods.partition_point(period => period.worked <= worked) - 1]
-  count = period.pace.worked_by(period.since, @weekly) + (worked - period.worked)
-  match period.pace {
-    // The search passes over every idle period but the last, which has no end.
-    :idle => none
-    :busy => Moment.epoch() + count * 1us
-    :weekly(offset) => Moment.epoch() + (@weekly.moment_of(count) - offset * 1_000_000) * 1us
+  proved require 0 <= worked <= 1 << 61
+  claim if result is some(at) {
+    @is_working(at) and @count(at.micros()) == worked and at.micros() < 1 << 59
+  } else {
+    every at: Moment { @count(at.micros() + 1) <= worked }
   }
+
+  i = @periods.partition_point(period => period.worked <= worked) - 1
+  period = @periods[i]
+  proof {
+    work_ends(self)
+    period_counts(self, 0, first_moment.micros())
+    period_counts(self, i, period.since.micros())
+    calendar_rises(self, first_moment.micros(), period.since.micros())
+  }
+
+  count = period.pace.worked_by(period.since, @weekly) + (worked - period.worked)
+  micros = match period.pace {
+    // The search passes over every idle period but the last, which has no end.
+    :idle => return none
+    :busy => count
+    :weekly(offset) => {
+      proof weekly_rises(@weekly, -(1 << 60), local_micros(period.since, offset))
+      proof weekly_rises(@weekly, local_micros(@periods[i + 1].since, offset), 1 << 60)
+      @weekly.moment_of(count) - offset * 1_000_000
+    }
+  }
+
+  proof period_has(self, i, micros)
+  Moment.epoch() + micros * 1us
 }

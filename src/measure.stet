@@ -13,7 +13,11 @@ fn Measure.length<State: Key + Copy + Owned>(self, stay: Stay<State>) -> Duratio
 
 // When a clock that had `left` to go as a stay began reaches its limit, given that the stay is long
 // enough. That's only none for a limit of zero, in a stay that has no working moment.
-fn Measure.reached_in<State: Key + Copy + Owned>(self, stay: Stay<State>, left: Limit) -> Moment? {
+fn Measure.reached_in<State: Key + Copy + Owned>(
+  self,
+  stay: Stay<State>,
+  left: Duration,
+) -> Moment? {
   :working_time(calendar) = self else return stay.since + left
   at = try calendar.deadline(stay.since, left)
   is_in_stay = if stay.is_finished() { at < stay.end.moment() } else { at <= stay.end.moment() }
