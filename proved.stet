@@ -1,11 +1,26 @@
 // Generic code is proved for the types that it is called with, so this file makes each call with
 // the kinds of subject and state that users are likely to have. They can't import it.
 
-import ./dwell { Change, History, Policy, StateClock }
+import zone { Zone }
+import ./dwell { Calendar, Change, History, Policy, SpecialDate, StateClock, Week }
 
 pub type Status = open | waiting | closed
 pub data Parcel { carrier: Text, number: Int }
 pub type Place = depot(Text) | van(Int) | delivered
+
+pub fn use_a_calendar(
+  zone: Zone,
+  week: Week,
+  special_dates: [SpecialDate],
+  from: Moment,
+  to: Moment,
+) {
+  claim never panics
+  claim terminates
+
+  calendar = Calendar.new(zone, week, special_dates) catch _ { return }
+  _ = calendar.working_time(from, to)
+}
 
 pub fn use_with_text(
   changes: [Change<Text, Text>],
@@ -13,8 +28,9 @@ pub fn use_with_text(
   policy: Policy<Text>,
   clock: StateClock<Text>,
   moments: [Moment],
+  calendar: Calendar,
 ) {
-  use_every_call(changes, closing, policy, clock, moments)
+  use_every_call(changes, closing, policy, clock, moments, calendar)
 }
 
 pub fn use_with_ints(
@@ -23,8 +39,9 @@ pub fn use_with_ints(
   policy: Policy<Int>,
   clock: StateClock<Int>,
   moments: [Moment],
+  calendar: Calendar,
 ) {
-  use_every_call(changes, closing, policy, clock, moments)
+  use_every_call(changes, closing, policy, clock, moments, calendar)
 }
 
 pub fn use_with_text_and_variants(
@@ -33,8 +50,9 @@ pub fn use_with_text_and_variants(
   policy: Policy<Status>,
   clock: StateClock<Status>,
   moments: [Moment],
+  calendar: Calendar,
 ) {
-  use_every_call(changes, closing, policy, clock, moments)
+  use_every_call(changes, closing, policy, clock, moments, calendar)
 }
 
 pub fn use_with_records_and_variants(
@@ -43,8 +61,9 @@ pub fn use_with_records_and_variants(
   policy: Policy<Place>,
   clock: StateClock<Place>,
   moments: [Moment],
+  calendar: Calendar,
 ) {
-  use_every_call(changes, closing, policy, clock, moments)
+  use_every_call(changes, closing, policy, clock, moments, calendar)
 }
 
 fn use_every_call<Subject: Key + Copy + Owned, State: Key + Copy + Owned>(
@@ -53,6 +72,7 @@ fn use_every_call<Subject: Key + Copy + Owned, State: Key + Copy + Owned>(
   policy: Policy<State>,
   clock: StateClock<State>,
   moments: [Moment],
+  calendar: Calendar,
 ) {
   // The package's other claims are about calls that return, so they'd allow a panic or a hang.
   claim never panics except [dwell.Tally.plus]
@@ -65,6 +85,7 @@ fn use_every_call<Subject: Key + Copy + Owned, State: Key + Copy + Owned>(
   for state in clock.runs_in { _ = counts.map(count => count.in_state(state)) }
 
   _ = history.read_clocks(clock)
+  _ = (history.working_totals(calendar), history.read_working_clocks(clock, calendar))
   for _, totals in history.totals() {
     tally = totals.all()
     _ = (tally.time(), tally.hours(), tally.mean())
@@ -72,11 +93,13 @@ fn use_every_call<Subject: Key + Copy + Owned, State: Key + Copy + Owned>(
 
   for _, timeline in history.timelines {
     _ = (timeline.totals(), timeline.started(), timeline.current(), timeline.read_clock(clock))
+    _ = (timeline.working_totals(calendar), timeline.read_working_clock(clock, calendar))
     for at in moments {
       _ = timeline.state_at(at) catch _ { none }
     }
 
     for stay in timeline.stays { _ = (stay.elapsed(), stay.is_finished(), stay.is_return()) }
+    for stay in timeline.stays { _ = stay.working_time(calendar) }
 
     // Nothing here needs these lemmas, but citing them has them proved for these types.
     proof {

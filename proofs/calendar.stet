@@ -250,3 +250,35 @@ proof fn period_has(calendar: Calendar, i: Int, at: Int) {
   period_covers(calendar, i, at)
   period_counts(calendar, i, at)
 }
+
+proof fn no_work_no_time(calendar: Calendar, from: Moment, to: Moment) {
+  decreases max(to.micros() - from.micros(), 0)
+  claim if every at: Moment {
+    if from <= at < to { not calendar.is_working(at) }
+  } {
+    calendar.working_micros(from, to) == 0
+  }
+
+  if from < to {
+    no_work_no_time(calendar, from, to - 1us)
+    calendar_step(calendar, (to - 1us).micros())
+  }
+}
+
+proof fn measure_rises(measure: Measure) {
+  claim every from: Moment {
+    every to: Moment {
+      if to <= from { measure.micros(from, to) == 0 }
+    }
+  }
+
+  claim if measure is :working_time(calendar) {
+    every a: Moment {
+      every b: Moment {
+        if a <= b { calendar.count(a.micros()) <= calendar.count(b.micros()) }
+      }
+    }
+  }
+
+  if measure is :working_time(calendar) { calendar_is_ordered(calendar) }
+}

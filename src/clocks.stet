@@ -33,7 +33,7 @@ pub data WorkingReading {
 const few_stays = 32
 
 pub fn Timeline.read_clock(self, clock: StateClock<State>) -> Reading {
-  claim clock.is_right(result, self)
+  claim clock.is_right(result, self, :all_time)
 
   @read_clock_by(clock, :all_time)
 }
@@ -44,6 +44,8 @@ pub fn Timeline.read_working_clock(
   clock: StateClock<State>,
   calendar: Calendar,
 ) -> WorkingReading {
+  claim clock.is_right_with_due(result, self, calendar)
+
   @read_clock_by(clock, :working_time(calendar)).with_due(@closing, calendar)
 }
 
@@ -53,6 +55,8 @@ fn Reading.with_due(self, closing: Moment, calendar: Calendar) -> WorkingReading
 }
 
 fn Timeline.read_clock_by(self, clock: StateClock<State>, measure: Measure) -> Reading {
+  claim clock.is_right(result, self, measure)
+
   if @stays.size <= few_stays {
     return @run_clock(clock, measure, state => clock.runs_in.has(state))
   }
@@ -68,23 +72,29 @@ fn Timeline.run_clock(
   runs_in: pure fn(State) -> Bool,
 ) -> Reading {
   proved require every state: State { runs_in(state) == clock.runs_in.has(state) }
-  claim clock.is_right(result, self)
+  claim clock.is_right(result, self, measure)
 
   var elapsed = 0s, reached: Moment? = none
   for i, stay in @stays {
     invariant 0 <= elapsed.micros() <= @boundary(i).micros() - @started().micros()
-    invariant every at: Moment { clock.micros_by(at, @stays[..i]) <= elapsed.micros() }
     invariant every at: Moment {
-      if at >= @boundary(i) { clock.micros_by(at, @stays[..i]) == elapsed.micros() }
+      clock.micros_by(at, @stays[..i], measure) <= elapsed.micros()
+    }
+
+    invariant every at: Moment {
+      if at >= @boundary(i) {
+        clock.micros_by(at, @stays[..i], measure) == elapsed.micros()
+      }
     }
 
     invariant if reached is some(at) {
-      at <= @boundary(i) and clock.is_reached_at(at, @stays[..i])
+      at <= @boundary(i) and clock.is_reached_at(at, @stays[..i], measure)
     } else {
-      elapsed < clock.limit or (elapsed == 0s and clock.never_runs(@stays[..i]))
+      elapsed < clock.limit or (elapsed == 0s and clock.never_counts(@stays[..i], measure))
     }
 
     if not runs_in(stay.state) { continue }
+    proof measure_rises(measure)
     left = clock.limit - elapsed
     length = measure.length(stay)
     if reached is none and length >= left { reached = measure.reached_in(stay, left) }
@@ -102,7 +112,7 @@ pub fn History.read_clocks(self, clock: StateClock<State>) -> Map<Subject, Readi
   claim every subject, _ in result { @timelines.has(subject) }
   claim result.keys() == @timelines.keys()
   claim every subject, timeline in @timelines {
-    result.get(subject) is some(reading) and clock.is_right(reading, timeline)
+    result.get(subject) is some(reading) and clock.is_right(reading, timeline, :all_time)
   }
 
   states = Set.of(clock.runs_in)
@@ -122,9 +132,17 @@ pub fn History.read_working_clocks(
   clock: StateClock<State>,
   calendar: Calendar,
 ) -> Map<Subject, WorkingReading> {
+  claim every subject, _ in result { @timelines.has(subject) }
+  claim result.keys() == @timelines.keys()
+  claim every subject, timeline in @timelines {
+    result.get(subject) is some(reading) and clock.is_right_with_due(reading, timeline, calendar)
+  }
+
   states = Set.of(clock.runs_in)
   var readings = Map<Subject, WorkingReading>()
   for subject, timeline in @timelines {
+    invariant readings.keys() == @timelines.keys()[..@timelines.size - _rest.size()]
+
     reading = timeline.run_clock(clock, :working_time(calendar), state => states.has(state))
     readings[subject] = reading.with_due(@closing, calendar)
   }
@@ -132,46 +150,72 @@ pub fn History.read_working_clocks(
   readings
 }
 
-spec fn StateClock.is_right(self, reading: Reading, timeline: Timeline<State>) -> Bool {
-  reading.elapsed.micros() == @micros_by(timeline.closing, timeline.stays)
+spec fn StateClock.is_right(
+  self,
+  reading: Reading,
+  timeline: Timeline<State>,
+  measure: Measure,
+) -> Bool {
+  reading.elapsed.micros() == @micros_by(timeline.closing, timeline.stays, measure)
     and match reading.status {
-      :reached(at) => at <= timeline.closing and @is_reached_at(at, timeline.stays)
+      :reached(at) => at <= timeline.closing and @is_reached_at(at, timeline.stays, measure)
       :running(left) | :paused(left) => left.micros() == @limit.micros() - reading.elapsed.micros()
-        and (left > 0s or (reading.elapsed == 0s and @never_runs(timeline.stays)))
+        and (left > 0s or (reading.elapsed == 0s and @never_counts(timeline.stays, measure)))
         and (reading.status is :running(_)) == @runs_in.has(timeline.current().state)
     }
 }
 
-// The clock shows its limit at this moment, and didn't before. Every clock shows zero until it
-// runs, so that limit is reached when it first does.
-spec fn StateClock.is_reached_at(self, at: Moment, stays: [Stay<State>]) -> Bool {
-  @micros_by(at, stays) == @limit.micros()
-    and if @limit > 0s {
-      every earlier: Moment {
-        if earlier < at { @micros_by(earlier, stays) < @limit.micros() }
-      }
+spec fn StateClock.is_right_with_due(
+  self,
+  reading: WorkingReading,
+  timeline: Timeline<State>,
+  calendar: Calendar,
+) -> Bool {
+  opaque
+
+  @is_right(
+    Reading { elapsed: reading.elapsed, status: reading.status },
+    timeline,
+    :working_time(calendar),
+  )
+    and if reading.status is :running(left) {
+      calendar.is_deadline(reading.due, timeline.closing, left)
     } else {
-      @first_runs_at(at, stays)
+      reading.due is none
     }
 }
 
-spec fn StateClock.first_runs_at(self, at: Moment, stays: [Stay<State>]) -> Bool {
-  (any stay in stays { @runs_in.has(stay.state) and stay.since == at }) and every stay in stays {
-    if @runs_in.has(stay.state) { at <= stay.since }
-  }
+// The clock shows its limit at this moment, and didn't before. Every clock shows zero until it
+// counts, so that limit is reached when it first does.
+spec fn StateClock.is_reached_at(self, at: Moment, stays: [Stay<State>], measure: Measure) -> Bool {
+  @micros_by(at, stays, measure) == @limit.micros()
+    and if @limit > 0s {
+      every earlier: Moment {
+        if earlier < at { @micros_by(earlier, stays, measure) < @limit.micros() }
+      }
+    } else {
+      @counts(at, stays, measure) and every earlier: Moment {
+        if earlier < at { not @counts(earlier, stays, measure) }
+      }
+    }
 }
 
-spec fn StateClock.never_runs(self, stays: [Stay<State>]) -> Bool {
-  every stay in stays { not @runs_in.has(stay.state) }
+// The subject is in one of the clock's states at this moment, and the moment counts.
+spec fn StateClock.counts(self, at: Moment, stays: [Stay<State>], measure: Measure) -> Bool {
+  measure.counts(at) and any stay in stays { @runs_in.has(stay.state) and stay.covers(at) }
 }
 
-// How much of the time before a moment was spent in the clock's states.
-spec fn StateClock.micros_by(self, at: Moment, stays: [Stay<State>]) -> Int {
-  stays.sum(stay => if @runs_in.has(stay.state) { stay.micros_before(at) } else { 0 })
+spec fn StateClock.never_counts(self, stays: [Stay<State>], measure: Measure) -> Bool {
+  every at: Moment { not @counts(at, stays, measure) }
 }
 
-spec fn Stay.micros_before(self, at: Moment) -> Int {
-  max(min(at.micros(), @end.moment().micros()) - @since.micros(), 0)
+// How much of the time before a moment was spent in the clock's states, and counts.
+spec fn StateClock.micros_by(self, at: Moment, stays: [Stay<State>], measure: Measure) -> Int {
+  stays.sum(stay => if @runs_in.has(stay.state) { stay.micros_before(at, measure) } else { 0 })
+}
+
+spec fn Stay.micros_before(self, at: Moment, measure: Measure) -> Int {
+  measure.micros(@since, min(at, @end.moment()))
 }
 
 // The moment at which the first `count` stays end.

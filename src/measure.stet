@@ -4,7 +4,21 @@ part of dwell
 
 type Measure = all_time | working_time(read Calendar)
 
+spec fn Measure.counts(self, at: Moment) -> Bool {
+  if self is :working_time(calendar) { calendar.is_working(at) }
+}
+
+// How much of the time from one moment up to another counts.
+spec fn Measure.micros(self, from: Moment, to: Moment) -> Int {
+  match self {
+    :all_time => max(to.micros() - from.micros(), 0)
+    :working_time(calendar) => calendar.working_micros(from, to)
+  }
+}
+
 fn Measure.length<State: Key + Copy + Owned>(self, stay: Stay<State>) -> Duration {
+  claim result.micros() == @micros(stay.since, stay.end.moment()) and 0s <= result <= stay.elapsed()
+
   match self {
     :all_time => stay.elapsed()
     :working_time(calendar) => stay.working_time(calendar)
@@ -18,7 +32,29 @@ fn Measure.reached_in<State: Key + Copy + Owned>(
   stay: Stay<State>,
   left: Duration,
 ) -> Moment? {
+  claim if 0 < left.micros() <= @micros(stay.since, stay.end.moment()) {
+    result is some(at)
+      and stay.since < at <= stay.end.moment()
+      and @micros(stay.since, at) == left.micros()
+      and every earlier: Moment {
+        if earlier < at { @micros(stay.since, earlier) < left.micros() }
+      }
+  }
+
+  claim if left == 0s and stay.covers(stay.since) {
+    if result is some(at) {
+      stay.covers(at) and @counts(at) and @micros(stay.since, at) == 0 and every earlier: Moment {
+        if stay.since <= earlier < at { not @counts(earlier) }
+      }
+    } else {
+      @micros(stay.since, stay.end.moment()) == 0
+        and every at: Moment { not (stay.covers(at) and @counts(at)) }
+    }
+  }
+
   :working_time(calendar) = self else return stay.since + left
+  proof calendar_is_ordered(calendar)
+  proof no_work_no_time(calendar, stay.since, stay.end.moment())
   at = try calendar.deadline(stay.since, left)
   is_in_stay = if stay.is_finished() { at < stay.end.moment() } else { at <= stay.end.moment() }
   if left > 0s or is_in_stay { at } else { none }

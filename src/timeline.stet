@@ -48,6 +48,9 @@ pub fn Stay.elapsed(self) -> Duration {
 
 // The part of `elapsed()` that was working time.
 pub fn Stay.working_time(self, calendar: Calendar) -> Duration {
+  claim result.micros() == calendar.working_micros(@since, @end.moment())
+  claim 0s <= result <= @elapsed()
+
   calendar.working_time(@since, @end.moment())
 }
 

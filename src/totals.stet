@@ -188,7 +188,7 @@ spec fn Kind.has(self, stay: Stay<State>) -> Bool {
 spec fn Kind.count(self, stays: [Stay<State>]) -> Int { stays.count(stay => @has(stay)) }
 
 spec fn Kind.micros(self, stays: [Stay<State>], measure: Measure) -> Int {
-  stays.sum(stay => if @has(stay) { measure.length(stay).micros() } else { 0 })
+  stays.sum(stay => if @has(stay) { measure.micros(stay.since, stay.end.moment()) } else { 0 })
 }
 
 spec fn Kind.tally(self, totals: Totals) -> Tally {
