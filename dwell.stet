@@ -10,7 +10,7 @@ part src/changes, src/clocks, src/head_counts, src/history, src/timeline, src/to
 part src/calendar, src/hours, src/measure, src/weekly
 
 // These have no code that runs.
-part src/order, src/promises, src/rules, src/working_rules
-part proofs/calendar, proofs/promises, proofs/rules, proofs/weekly
+part src/order, src/promises, src/rules, src/working_promises, src/working_rules
+part proofs/calendar, proofs/promises, proofs/rules, proofs/weekly, proofs/working_promises
 
 must only panic explicitly

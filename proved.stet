@@ -91,7 +91,7 @@ fn use_every_call<Subject: Key + Copy + Owned, State: Key + Copy + Owned>(
     _ = (tally.time(), tally.hours(), tally.mean())
   }
 
-  for _, timeline in history.timelines {
+  for subject, timeline in history.timelines {
     _ = (timeline.totals(), timeline.started(), timeline.current(), timeline.read_clock(clock))
     _ = (timeline.working_totals(calendar), timeline.read_working_clock(clock, calendar))
     for at in moments {
@@ -107,6 +107,8 @@ fn use_every_call<Subject: Key + Copy + Owned, State: Key + Copy + Owned>(
       dwell.last_change_wins(changes, closing, policy)
       dwell.previous_is_checked(changes, closing, policy, timeline.current().state)
       dwell.listed_stay_goes_on(changes, closing, policy)
+      dwell.working_times_add_up(timeline, calendar)
+      dwell.due_comes_true(changes, closing, policy, clock, calendar, subject, closing)
     }
   }
 }
