@@ -1,5 +1,5 @@
 # dwell
-Turns lists of status changes into stays, revisits and head counts at any moment, with clocks that run only in the states that you choose. It suits support tickets, parcels, job applications and anything else that leaves such a trail. It reads no files and no system clock.
+Turns lists of status changes into stays, revisits and head counts at any moment, with clocks that run only in the states that you choose. With a calendar, totals and clocks count only working hours. It suits support tickets, parcels, job applications and anything else that leaves such a trail. It reads no files and no system clock.
 
 Add it to a Stet program with `stet add DIR local/dwell`, where DIR is this folder.
 
@@ -51,6 +51,57 @@ A total is a `Tally`, with `stays`, exact `micros`, `hours()` and `mean()`. Its 
 
 At the moment of a change, a subject is in its new state. That goes for the closing time too. Asking about a later moment fails with `AfterClosing`.
 
+## Working hours
+A `Calendar` has a time zone, each weekday's spans, and any special dates.
+
+```stet
+import local/dwell { Calendar, Change, History, Policy, Span, SpecialDate, StateClock, Week }
+import time { Date }
+import tzdata
+
+test "eight working hours over Christmas" {
+  day = [Span { start: 9h, end: 17h }]
+  calendar = Calendar.new(
+    try tzdata.load("Europe/London"),
+    Week { monday: day, tuesday: day, wednesday: day, thursday: day, friday: day },
+    [
+      SpecialDate { date: try Date.parse("2026-12-24"), spans: [Span { start: 9h, end: 12h }] },
+      SpecialDate { date: try Date.parse("2026-12-25"), spans: [] },  // A holiday.
+    ],
+  )
+
+  opened = try time.parse("2026-12-23T15:00:00Z")
+  closing = try time.parse("2026-12-24T10:00:00Z")
+  changes: List<Change<Text, Text>> = [Change { subject: "printer", at: opened, state: "open" }]
+  policy = Policy<Text> { simultaneous: :in_list_order, contradictory: :apply }
+  history = History.new(changes, closing, policy)
+  expect history.working_totals(calendar).get("open")?.all().time() == 3h
+
+  readings = history.read_working_clocks(StateClock { runs_in: ["open"], limit: 8h }, calendar)
+  expect readings.get("printer")?.status == :running(5h)
+  expect readings.get("printer")?.due == time.parse("2026-12-28T12:00:00Z")
+}
+```
+
+A moment is working time exactly when the zone's clock then shows a time inside a span of that local date. So a skipped local time never counts, and a repeated one counts both times. There's no working time outside the local years 0 to 9999.
+
+A span's `start` and `end` are what the clock shows, in whole minutes from `0h` to `24h`. It includes its start and not its end. Spans come in any order, overlaps count once, and a night shift is two spans. A special date's spans replace its weekday's.
+
+| Call | What it gives |
+|-|-|
+| `Calendar.new(zone, week, special_dates)` | A calendar. This takes a few milliseconds, so make it once. The calls below are then as quick for a stay of centuries as for one of hours. |
+| `calendar.working_time(from, to)` | The working time between two moments, or zero if the second isn't later. |
+| `stay.working_time(calendar)` | The part of its `elapsed()` that was working time. |
+| `history.working_totals(calendar)`, `timeline.working_totals(calendar)` | The same states, order and numbers of stays as `totals()`, with only their working time. |
+| `history.read_working_clocks(clock, calendar)`, `timeline.read_working_clock(clock, calendar)` | The clock's `elapsed` and `status` in working time, and when it's `due`. |
+
+A clock with a calendar reaches its limit at the first moment that it shows it: Friday at 17:00, and not Monday at 09:00. A limit of zero is reached at the first working moment in one of its states, which may be the closing time. Running or paused goes by the subject's state alone, even at night. `due` is when a running clock will reach its limit if the subject stays put. It's none if the working time ends first, or if the clock is paused or reached.
+
+`Calendar.new` fails with a `CalendarError`, which prints what's wrong and where:
+- `:bad_span(bad)` has the weekday or date, the span's position in its list, counting from 0, and the fault: `:leaves_the_day`, `:ends_too_soon` (it doesn't end after it starts) or `:not_in_whole_minutes`.
+- `:date_given_twice(date)`.
+- `:no_weekday_has_a_span`.
+
 ## The policy
 A subject's changes are applied oldest first. Those at the same moment are applied one after another, and only the state that they end in gets a stay. `simultaneous` gives their order:
 - `:in_list_order` suits a log that's written oldest first.
@@ -93,9 +144,19 @@ The reports:
 - `state_at` and `head_counts` fail just when you ask about a moment after the closing time, and `AfterClosing` holds such a moment of yours and the closing time.
 - No index is out of range, and no arithmetic overflows. Every call ends, and only `Tally.plus` can panic.
 
+Working hours:
+- A calendar is refused exactly for the faults above, and the fault and place that it names are real.
+- A calendar's working moments are exactly those of the rule above, and `working_time` counts them to the microsecond.
+- A subject's stays' working times add up exactly to the working time from its first change to the closing time, and none is longer than its stay.
+- Working totals have the same states, order and numbers of stays as the others, and each tally has exactly the working time of its kind of stay.
+- A clock with a calendar shows exactly the working time spent in its states, and reaches its limit neither early nor late.
+- A running one has a due moment unless the working time ends first, and no other has one.
+- A due moment comes true: close the history then, with no change of that subject's in between, and its clock is reached at exactly that moment.
+
 ### Where the proofs stop
 - They're checked for four pairs of subject and state: Ints, Texts, a Text with a plain variant as in the example, and a record with a variant that holds values. Other types run the same code, but have no proof here. To add a pair, see proved.stet.
-- "The policy" and "the table" mean their translation in src/rules.stet. That it says what this page says is for a reader to judge, though src/promises.stet proves some of that.
+- "The policy" and "the table" mean their translation in src/rules.stet. That it says what this page says is for a reader to judge, though src/promises.stet proves some of that. The calendar's rule and faults are in src/working_rules.stet.
+- A zone's clock shows what its `offset_at` says. The proofs can't tell whether the zone's data is right or up to date.
 - They rely on what Stet's own library says of itself, and on memory not running out.
 
 ### What's checked at run time
@@ -103,13 +164,15 @@ The reports:
 - `Tally.plus`, which `totals()` and `all()` use, panics past 2^56 stays, which is more than a history can hold. That's the one `panic` that `stet add` mentions.
 
 ### What's only tested
-- `hours()`, which is a float, and the wording of `AfterClosing`.
+- `hours()`, which is a float, and the wording of `AfterClosing` and `CalendarError`.
 - That when a change is listed twice, its contradiction comes first.
 - That delivering every change twice in a row leaves the totals as they were.
 - That with every state in `:in_state_order`, retries and the list's order change no stay.
-- That a call's work grows little faster than its input and its answer, even with as many states as changes.
-- That the example above runs in a program that has just added the package.
+- That a call's work grows little faster than its input and its answer, even with as many states as changes, or with many special dates and clock changes.
+- That the examples above run in a program that has just added the package.
 
-Apart from the proofs, tests compare the package with a slow model, and check each listed reason against the finished history.
+Apart from the proofs, tests compare the package with slow models, with and without a calendar, and check each listed reason against the finished history.
 
 test/large.stet runs a million changes through a history, its totals, a thousand head counts and a clock. That took under half a second and 140 MB when it was measured.
+
+test/large_working.stet runs a million changes over ten years, a few of them dated year 1, through working totals and two clocks, for all subjects at once and one at a time. Its slowest shape, a million subjects, took about a second and 230 MB.

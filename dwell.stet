@@ -1,5 +1,5 @@
 // Turns lists of status changes into stays, revisits and head counts at any moment, with clocks
-// that run only in chosen states.
+// that run only in chosen states. With a calendar, totals and clocks count only working hours.
 
 pub module
 

@@ -1,5 +1,5 @@
 #!/bin/sh
-# Adds the package to a new program, as a user would, and runs README.md's example there.
+# Adds the package to a new program, as a user would, and runs README.md's examples there.
 set -eu
 
 package=$PWD
@@ -11,6 +11,9 @@ stet new . tool empty
 report=$(stet add "$package" local/dwell 2>&1) || { echo "$report"; exit 1; }
 if echo "$report" | grep 'unproved'; then exit 1; fi
 
-sed -n '/^```stet/,/^```/p' "$package/README.md" | grep -v '^```' > src/main.tests
-grep -q '^test ' src/main.tests
-stet test
+for example in 1 2; do
+  awk -v wanted=$example '/^```/ { inside = /stet/ && ++seen == wanted; next } inside' \
+    "$package/README.md" > src/main.tests
+  grep -q '^test ' src/main.tests
+  stet test
+done
