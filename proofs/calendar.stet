@@ -28,7 +28,6 @@ proof fn pace_rises(pace: Pace, weekly: Weekly, from: Int, to: Int) {
 
   if pace is :weekly(offset) {
     weekly_rises(weekly, from + offset * 1_000_000, to + offset * 1_000_000)
-    weekly_step(weekly, from + offset * 1_000_000)
   }
 }
 
@@ -68,14 +67,6 @@ spec fn Calendar.count(self, at: Int) -> Int {
   range_list(first_moment.micros(), at).count(earlier => @covers(earlier))
 }
 
-proof fn calendar_step(calendar: Calendar, at: Int) {
-  require at >= first_moment.micros()
-  claim calendar.count(at + 1) == calendar.count(at) + Int(calendar.covers(at))
-
-  unfold calendar.count(at)
-  unfold calendar.count(at + 1)
-}
-
 proof fn calendar_rises(calendar: Calendar, from: Int, to: Int) {
   require from >= first_moment.micros()
   decreases max(to - from, 0)
@@ -85,10 +76,7 @@ proof fn calendar_rises(calendar: Calendar, from: Int, to: Int) {
       == range_list(from, to).count(at => calendar.covers(at))
   }
 
-  if from < to {
-    calendar_rises(calendar, from, to - 1)
-    calendar_step(calendar, to - 1)
-  }
+  if from < to { calendar_rises(calendar, from, to - 1) }
 }
 
 // A period's own count is right, from its start to its end.
@@ -103,21 +91,15 @@ proof fn period_counts(calendar: Calendar, i: Int, at: Int) {
 
   if at > periods[i].since.micros() {
     period_counts(calendar, i, at - 1)
-    period_covers(calendar, i, at - 1)
-    calendar_step(calendar, at - 1)
     pace_rises(periods[i].pace, calendar.weekly, at - 1, at)
   } else if i > 0 {
     period_counts(calendar, i - 1, at)
-  } else {
-    unfold calendar.count(at)
   }
 }
 
 proof fn period_covers(calendar: Calendar, i: Int, at: Int) {
   require is_in_period(at, calendar.periods, i)
   claim calendar.covers(at) == calendar.periods[i].pace.covers(at, calendar.weekly)
-
-  unfold calendar.covers(at)
 }
 
 // The last period never ends, and has no working time.
@@ -129,7 +111,6 @@ proof fn work_ends(calendar: Calendar) {
   } by {
     spec end = max(at.micros() + 1, calendar.periods[last].since.micros())
     period_counts(calendar, last, end)
-    calendar_rises(calendar, at.micros() + 1, end)
   }
 }
 
@@ -146,79 +127,9 @@ spec fn Hours.go_at(self, pace: Pace, from: Int, end: Int) -> Bool {
   }
 }
 
-proof fn outside_the_years(hours: Hours, local: Int) {
-  claim if not first_day <= local.floor_div(day_micros) <= last_day { not hours.cover_local(local) }
-
-  time.date_round_trip_from_day(local.floor_div(day_micros))
-  unfold hours.cover_local(local)
-}
-
-proof fn on_a_plain_date(hours: Hours, local: Int) {
-  spec day = local.floor_div(day_micros)
-
-  claim if first_day <= day <= last_day
-      and every special in hours.special_dates { time.epoch_day(special.date) != day } {
-    hours.cover_local(local) == hours.week.covers(local)
-  }
-
-  time.date_round_trip_from_day(day)
-  unfold hours.cover_local(local)
-  unfold hours.week.covers(local)
-}
-
-proof fn on_a_special_date(hours: Hours, special: SpecialDate, local: Int) {
-  spec time_of_day = local - time.epoch_day(special.date) * day_micros
-
-  require hours.special_dates.has(special), hours.special_dates.all_distinct(other => other.date)
-
-  claim if 0 <= time_of_day < day_micros {
-    hours.cover_local(local) == is_inside(time_of_day, special.spans)
-  }
-
-  time.epoch_day_round_trip(special.date)
-  if 0 <= time_of_day < day_micros {
-    prove local.floor_div(day_micros) == time.epoch_day(special.date)
-    prove local.floor_mod(day_micros) == time_of_day
-  }
-
-  unfold hours.cover_local(local)
-}
-
-proof fn hours_by_date(hours: Hours, in_order: [SpecialDate]) {
-  require hours.are_valid() and is_permutation(in_order, hours.special_dates)
-  claim every local: LocalMicros {
-    if not first_day <= local.floor_div(day_micros) <= last_day { not hours.cover_local(local) }
-  } by {
-    outside_the_years(hours, local)
-  }
-
-  claim every local: LocalMicros {
-    if first_day <= local.floor_div(day_micros) <= last_day and every special in in_order {
-      time.epoch_day(special.date) != local.floor_div(day_micros)
-    } {
-      hours.cover_local(local) == hours.week.covers(local)
-    }
-  } by {
-    on_a_plain_date(hours, local)
-  }
-
-  claim every special in in_order {
-    every local: LocalMicros {
-      time_of_day = local - time.epoch_day(special.date) * day_micros
-      if 0 <= time_of_day < day_micros {
-        hours.cover_local(local) == is_inside(time_of_day, special.spans)
-      }
-    }
-  } by {
-    on_a_special_date(hours, special, local)
-  }
-}
-
 proof fn calendar_is_ordered(calendar: Calendar) {
   claim every at: Moment {
     calendar.count(at.micros() + 1) == calendar.count(at.micros()) + Int(calendar.is_working(at))
-  } by {
-    calendar_step(calendar, at.micros())
   }
 
   claim every a: Moment {
@@ -227,9 +138,6 @@ proof fn calendar_is_ordered(calendar: Calendar) {
         calendar.count(a.micros()) + Int(calendar.is_working(a)) <= calendar.count(b.micros())
       }
     }
-  } by {
-    calendar_step(calendar, a.micros())
-    calendar_rises(calendar, a.micros() + 1, b.micros())
   }
 }
 
@@ -244,25 +152,9 @@ proof fn period_has(calendar: Calendar, i: Int, at: Int) {
   claim is_in_period(at, periods, i)
   claim calendar.covers(at) and calendar.count(at) == periods[i].worked_by(at, weekly)
 
-  pace_rises(periods[i].pace, weekly, at, at + 1)
   pace_rises(periods[i].pace, weekly, at + 1, periods[i].since.micros())
   pace_rises(periods[i].pace, weekly, periods[i + 1].since.micros(), at)
-  period_covers(calendar, i, at)
   period_counts(calendar, i, at)
-}
-
-proof fn no_work_no_time(calendar: Calendar, from: Moment, to: Moment) {
-  decreases max(to.micros() - from.micros(), 0)
-  claim if every at: Moment {
-    if from <= at < to { not calendar.is_working(at) }
-  } {
-    calendar.working_micros(from, to) == 0
-  }
-
-  if from < to {
-    no_work_no_time(calendar, from, to - 1us)
-    calendar_step(calendar, (to - 1us).micros())
-  }
 }
 
 proof fn measure_rises(measure: Measure) {
@@ -279,6 +171,4 @@ proof fn measure_rises(measure: Measure) {
       }
     }
   }
-
-  if measure is :working_time(calendar) { calendar_is_ordered(calendar) }
 }

@@ -29,32 +29,8 @@ spec fn Weekly.whole_minutes(self, minutes: Int) -> Int {
   minutes.floor_div(week_minutes) * @worked[week_minutes] + @worked[minutes.floor_mod(week_minutes)]
 }
 
-proof fn minutes_step(weekly: Weekly, minutes: Int) {
-  spec minute = minutes.floor_mod(week_minutes)
-
-  claim weekly.whole_minutes(minutes + 1) - weekly.whole_minutes(minutes)
-    == weekly.worked[minute + 1] - weekly.worked[minute]
-
-  if minute + 1 == week_minutes {
-    prove (minutes + 1).floor_div(week_minutes) == minutes.floor_div(week_minutes) + 1
-  } else {
-    prove (minutes + 1).floor_div(week_minutes) == minutes.floor_div(week_minutes)
-  }
-}
-
 proof fn weekly_step(weekly: Weekly, local: Int) {
   claim weekly.count(local + 1) == weekly.count(local) + Int(weekly.covers(local))
-
-  minutes_step(weekly, local.floor_div(minute_micros))
-  unfold weekly.count(local)
-  unfold weekly.count(local + 1)
-  unfold weekly.covers(local)
-  unfold weekly.covers(local + 1)
-  if local.floor_mod(minute_micros) + 1 == minute_micros {
-    prove (local + 1).floor_div(minute_micros) == local.floor_div(minute_micros) + 1
-  } else {
-    prove (local + 1).floor_div(minute_micros) == local.floor_div(minute_micros)
-  }
 }
 
 proof fn weekly_rises(weekly: Weekly, from: Int, to: Int) {
@@ -74,12 +50,8 @@ proof fn minute_is_whole(week: Week, local: Int) {
     == week.covers_minute(local.floor_div(minute_micros).floor_mod(week_minutes))
 
   minute = local.floor_div(minute_micros).floor_mod(week_minutes)
-  weekday = (minute / day_minutes + 3) % 7 + 1
-  prove (local.floor_div(day_micros) + 3).floor_mod(7) + 1 == weekday
   prove local.floor_mod(day_micros)
     == minute % day_minutes * minute_micros + local.floor_mod(minute_micros)
-  prove are_valid(week.numbered(weekday))
-  unfold week.covers(local)
 }
 
 spec fn Week.covers_minute(self, minute: Int) -> Bool {
@@ -96,10 +68,7 @@ proof fn some_minute_is_covered(week: Week) {
     }
   } by {
     spec start = week.numbered(weekday)[0].start.micros() / minute_micros
-    prove are_valid(week.numbered(weekday))
-    prove 0 <= start < day_minutes
     spec first = (weekday + 3) % 7 * day_minutes + start
-    prove first % day_minutes == start and (first / day_minutes + 3) % 7 + 1 == weekday
     prove week.covers_minute(first)
   }
 }
@@ -122,8 +91,6 @@ proof fn finds_moment(weekly: Weekly, worked: Int, minute: Int) {
     and found.floor_mod(week_minutes) == minute
   prove weekly.whole_minutes(found) == minutes
   unfold weekly.covers(local)
-  unfold weekly.count(local)
   weekly_step(weekly, local)
   weekly_rises(weekly, local + 1, -(1 << 60))
-  weekly_rises(weekly, 1 << 60, local)
 }

@@ -42,10 +42,7 @@ proof fn same_turns<Subject: Key + Copy + Owned, State: Key + Copy + Owned>(
     other.is_just_before(a, change) == input.is_just_before(a, change)
   }
 
-  prove other.just_before(change) == input.just_before(change) by {
-    unfold other.just_before(change)
-    unfold input.just_before(change)
-  }
+  prove other.just_before(change) == input.just_before(change)
 
   if input.just_before(change) is some(before) { same_turns(input, later, subject, before) }
   if input.applied_before(change) is some(before) { same_turns(input, later, subject, before) }
@@ -70,11 +67,6 @@ proof fn same_starts<Subject: Key + Copy + Owned, State: Key + Copy + Owned>(
   } by {
     same_turns(input, later, subject, next)
   }
-
-  unfold other.wins(change)
-  unfold input.wins(change)
-  unfold other.starts_stay(change)
-  unfold input.starts_stay(change)
 }
 
 // Each stay here has one in the other timeline with the same start and state.
@@ -111,10 +103,7 @@ proof fn same_stays<Subject: Key + Copy + Owned, State: Key + Copy + Owned>(
     same_starts(input, later, subject, position)
   }
 
-  prove early.starts_are_in(late)
-  prove late.starts_are_in(early)
   starts_line_up(early, late, early.stays.size)
-  starts_line_up(late, early, late.stays.size)
 }
 
 proof fn starts_line_up<State: Key + Copy + Owned>(

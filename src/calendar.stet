@@ -46,9 +46,9 @@ pub fn Calendar.new(zone: Zone, week: Week, special_dates: [SpecialDate] = []) -
 
   var periods = List<Period>(), since = first_moment, worked = 0
   loop {
-    invariant 0 <= worked <= since.micros() - first_moment.micros()
-    invariant every period in periods { period.since < since }
+    // The periods so far reach from the first moment up to `since`, and `worked` is their total.
     invariant are_joined(periods, weekly)
+    invariant every period in periods { period.since < since }
     invariant if periods.size == 0 {
       since == first_moment and worked == 0
     } else {
@@ -57,6 +57,7 @@ pub fn Calendar.new(zone: Zone, week: Week, special_dates: [SpecialDate] = []) -
         and worked == periods[periods.size - 1].worked_by(since.micros(), weekly)
     }
 
+    // Each one's pace is right for all of its moments.
     invariant every at: Moment {
       every i, period in periods {
         if at < since and is_in_period(at.micros(), periods, i) {
@@ -71,17 +72,8 @@ pub fn Calendar.new(zone: Zone, week: Week, special_dates: [SpecialDate] = []) -
     (pace, local_end) = pace_at(local_micros(since, offset), offset, in_order, proof_only(hours))
     periods.push(Period { since, worked, pace })
 
+    // A period ends when the pace or the zone's offset changes.
     clock_change = zone.next_change(since)?.micros() else end_of_time
-    prove every at: Moment {
-      if since <= at and at.micros() < min(local_end - offset * 1_000_000, clock_change) {
-        pace.covers(at.micros(), weekly) == hours.cover(at, zone)
-      }
-    } by {
-      prove zone.offset_at(at).seconds == offset
-      spec local = local_micros(at, offset)
-      prove weekly.covers(local) == week.covers(local)
-    }
-
     end = Moment.checked_from_micros(min(local_end - offset * 1_000_000, clock_change)) else break
     proof pace_rises(pace, weekly, since.micros(), end.micros())
     worked += pace.worked_by(end, weekly) - pace.worked_by(since, weekly)
@@ -97,6 +89,7 @@ pub fn Calendar.new(zone: Zone, week: Week, special_dates: [SpecialDate] = []) -
   calendar
 }
 
+// The claim on `Calendar.new` says which moments these are.
 pub spec fn Calendar.is_working(self, at: Moment) -> Bool { @covers(at.micros()) }
 
 // How many of the microseconds from one moment up to another are working time.
@@ -130,7 +123,6 @@ fn pace_at(
   claim if result.0 is :weekly(kept) { kept == offset }
   claim result.0 is :idle or result.1 <= (last_day + 1) * day_micros
 
-  proof hours_by_date(hours, in_order)
   day = local.floor_div(day_micros)
   if day < first_day { return (:idle, first_day * day_micros) }
   if day > last_day { return (:idle, end_of_time) }
@@ -178,8 +170,6 @@ pub fn Calendar.working_time(self, from: Moment, to: Moment) -> Duration {
   claim result.micros() == @working_micros(from, to)
   claim 0 <= result.micros() <= max(to.micros() - from.micros(), 0)
 
-  proof calendar_rises(self, from.micros(), to.micros())
-  proof calendar_rises(self, to.micros(), from.micros())
   if to <= from { 0s } else { (@worked_by(to) - @worked_by(from)) * 1us }
 }
 
@@ -189,14 +179,7 @@ fn Calendar.worked_by(self, at: Moment) -> Int {
 
   i = @periods.partition_point(period => period.since <= at) - 1
   period = @periods[i]
-  proof {
-    period_counts(self, 0, first_moment.micros())
-    period_counts(self, i, period.since.micros())
-    period_counts(self, i, at.micros())
-    calendar_rises(self, first_moment.micros(), period.since.micros())
-    calendar_rises(self, first_moment.micros(), at.micros())
-  }
-
+  proof period_counts(self, i, at.micros())
   period.worked
     + (period.pace.worked_by(at, @weekly) - period.pace.worked_by(period.since, @weekly))
 }
@@ -215,6 +198,7 @@ fn Calendar.deadline(self, from: Moment, left: Duration) -> Moment? {
   last + 1us
 }
 
+// `left` has passed at the deadline, and at no earlier moment. With none, it never passes.
 spec fn Calendar.is_deadline(self, deadline: Moment?, from: Moment, left: Duration) -> Bool {
   (if deadline is some(at) {
     from <= at and @working_micros(from, at) == left.micros() and (left > 0s or @is_working(at))

@@ -13,7 +13,7 @@ pub data Reading { elapsed: Duration, status: ClockStatus }
 
 pub type ClockStatus =
   // The first moment at which the clock showed its limit. For a limit of 0s, that's when it first
-  // ran.
+  // ran or, with a calendar, first ran in working time.
   | reached(Moment)
   // These two hold the time that's left before the limit.
   | running(Duration)

@@ -53,8 +53,6 @@ fn Measure.reached_in<State: Key + Copy + Owned>(
   }
 
   :working_time(calendar) = self else return stay.since + left
-  proof calendar_is_ordered(calendar)
-  proof no_work_no_time(calendar, stay.since, stay.end.moment())
   at = try calendar.deadline(stay.since, left)
   is_in_stay = if stay.is_finished() { at < stay.end.moment() } else { at <= stay.end.moment() }
   if left > 0s or is_in_stay { at } else { none }

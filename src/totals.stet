@@ -114,6 +114,7 @@ fn History.totals_by(self, measure: Measure) -> Map<State, Totals> {
 
   var totals = Map<State, Totals>()
   for i in 0..@timelines.size {
+    // The stays are those of the timelines so far.
     invariant every kind: Kind<State> {
       kind.stays_in(totals) == @timelines.values()[..i].sum(timeline => kind.count(timeline.stays))
     }

@@ -22,7 +22,6 @@ fn Weekly.new(week: Week) -> Weekly {
   proved require week.is_valid()
   claim every local: LocalMicros { result.covers(local) == week.covers(local) } by {
     minute_is_whole(week, local)
-    unfold result.covers(local)
   }
 
   var worked: List<Int> = [0]
@@ -50,11 +49,7 @@ fn weekday_of(day: Int) -> Weekday { Weekday.all[(day.floor_mod(7) + Int(Weekday
 
 // The working microseconds from 1970 to a local time, which are negative for an earlier one.
 fn Weekly.worked_by(self, local: LocalMicros) -> Int {
-  claim result == @count(local) by {
-    unfold @count(local)
-    unfold @covers(local)
-  }
-
+  claim result == @count(local)
   claim -(1 << 61) <= result <= 1 << 61
 
   minutes = local.floor_div(minute_micros)

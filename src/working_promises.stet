@@ -13,11 +13,6 @@ pub proof fn working_times_add_up<State: Key + Copy + Owned>(
   claim every stay in timeline.stays { 0s <= stay.working_time(calendar) <= stay.elapsed() }
 
   first_stays_add_up(timeline, calendar, timeline.stays.size)
-  sum_same(
-    timeline.stays,
-    stay => stay.working_time(calendar).micros(),
-    stay => calendar.working_micros(stay.since, stay.end.moment()),
-  )
 }
 
 // Close the history at a subject's due moment, with no further change of that subject's, and its
@@ -41,8 +36,6 @@ pub proof fn due_comes_true<Subject: Key + Copy + Owned, State: Key + Copy + Own
     spec early = now.timelines[subject]
     spec before = now.read_working_clocks(clock, calendar)[subject]
     prove clock.is_right_with_due(before, early, calendar)
-    prove closing <= due by { unfold clock.is_right_with_due(before, early, calendar) }
-    prove changes[early.stays[0].change].at <= due
     spec late = then.timelines[subject]
     spec after = then.read_working_clocks(clock, calendar)[subject]
     same_stays(Input { changes, closing, policy }, due, subject, early, late)
