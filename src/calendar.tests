@@ -62,3 +62,11 @@ test "working time starts with the local year 0, and ends with 9999" {
 test "a calendar with bad hours isn't made" {
   expect Calendar.new(london_zone(), Week {}) fails :no_weekday_has_a_span
 }
+
+test "the first and the last date can be special" {
+  day = date(each("0000-01-01", "9999-12-31"))
+  calendar = Calendar.new(Zone.new_utc(), office_week(), [
+    SpecialDate { date: day, spans: [span(0h, 1h), span(22h, 24h)] },
+  ])
+  expect calendar.working_time(day.start_of_day(), day.start_of_day() + 24h) == 3h
+}
