@@ -142,7 +142,7 @@ The reports:
 - A clock shows exactly the time spent in its states. A limit is reported as reached exactly when it was: at the first moment that the clock showed it or, for a limit of zero, when the clock first ran.
 - Timelines and clock readings have exactly the started subjects, in the order that your list first names them. Totals and head counts have exactly the states that those subjects stayed in, in the order that their stays first have them. Anomalies are in the order of your list, and head counts in the order that you asked for them.
 - `state_at` and `head_counts` fail just when you ask about a moment after the closing time, and `AfterClosing` holds such a moment of yours and the closing time.
-- No index is out of range, and no arithmetic overflows. Every call ends, and only `Tally.plus` can panic.
+- No index is out of range, and no arithmetic overflows. Every call ends, and only `Tally.plus` can panic. That includes the loop in `Calendar.new`, which `stet add` says may not terminate.
 
 Working hours:
 - A calendar is refused exactly for the faults above, and the fault and place that it names are real.
