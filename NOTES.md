@@ -1,12 +1,12 @@
 # Notes
 
 ## Open questions about the spec
-- **Should a clock with no calendar give a due moment too?** Taken as no, since programs that use none have to work unchanged, and they compare and print whole readings. Such a clock is due at the closing time plus its time left.
+- **In a period's totals, is a stay finished if it ran past the period's end, and finished before the closing time?** The ticket doesn't say, and none of its cases has one. Taken as no: it's in progress, as it was when the period ended. So a month's tallies don't change when later changes come in, and a stay is finished in only one month. One that finished exactly at the period's end is finished, as the cases have it.
 
 ## Rules that must always hold
 1. A subject's stays add up exactly to the time from its first change to the closing time.
 2. At any moment, each started subject is in exactly one state, and a head count counts it once, there.
-3. A stay still in progress is never reported as finished.
+3. A stay still in progress is never reported as finished. In a period's totals, that includes one that was still in progress at the period's end.
 4. No change vanishes: it starts a stay, or it's listed with the reason. No stay is made up.
 5. Totals count each stay once, as a first visit or as a return, and lose no time however large they get.
 6. A clock counts only time in its chosen states, and reaches its limit neither early nor late.
@@ -16,6 +16,9 @@
 10. A subject's stays' working times add up exactly to the working time from its first change to the closing time, and none is longer than its stay.
 11. A clock with a calendar counts only working time in its states, and reaches its limit neither early nor late.
 12. A due moment comes true: close the history then, with no further change, and the clock is reached at exactly that moment.
+13. A period's totals count a stay once if the subject was in it at some moment of the period, with only its time inside the period. Whether it's a return goes by the whole history.
+14. Where one period ends as another begins, each state's times in the two add up exactly to its time in the period that spans both.
+15. A subject's times in a period add up exactly to the part of the period from its first change on or, with a calendar, to that part's working time.
 
 ## Other rules
 - A change is contradictory only if it names the state it came from, and the subject wasn't in that state. There's no table of allowed moves.
@@ -30,6 +33,9 @@
 - Leaving a state and coming back at the same moment doesn't break the stay.
 - Of a subject's changes at one moment, only the last that's applied can be `:already_in_state`. An earlier one is superseded, even if it only repeated the subject's state, and a second copy is a duplicate.
 - A clock is never reset, and keeps counting after its limit. A limit of zero is reached when the clock first runs or, with a calendar, at the first working moment in one of its states. A limit can't be negative.
+- A clock with no calendar gives no due moment.
 - Subjects come in the order in which the list first names them. States come in the order in which those subjects' stays first have them.
 - Anomalies are in the order of the list of changes, and head counts in the order of the moments asked for.
 - A calendar with several faults is refused for just one of them. A date that's given twice is refused even if its spans are the same.
+- A stay that begins exactly at the closing time is in no period, since a period leaves out its end and can't end later. Only the whole history's totals count it.
+- If a period's start and end are both after the closing time, `AfterClosing` holds the start.
