@@ -7,7 +7,7 @@ import time { Date }
 import zone { OffsetSeconds, Zone }
 
 part src/changes, src/clocks, src/head_counts, src/history, src/timeline, src/totals, src/trail
-part src/calendar, src/hours, src/measure, src/weekly
+part src/calendar, src/hours, src/measure, src/scope, src/weekly
 
 // These have no code that runs.
 part src/order, src/promises, src/rules, src/working_promises, src/working_rules

@@ -16,13 +16,20 @@ spec fn Measure.micros(self, from: Moment, to: Moment) -> Int {
   }
 }
 
+fn Measure.between(self, from: Moment, to: Moment) -> Duration {
+  proved require from <= to
+  claim result.micros() == @micros(from, to) and 0s <= result <= to - from
+
+  match self {
+    :all_time => to - from
+    :working_time(calendar) => calendar.working_time(from, to)
+  }
+}
+
 fn Measure.length<State: Key + Copy + Owned>(self, stay: Stay<State>) -> Duration {
   claim result.micros() == @micros(stay.since, stay.end.moment()) and 0s <= result <= stay.elapsed()
 
-  match self {
-    :all_time => stay.elapsed()
-    :working_time(calendar) => stay.working_time(calendar)
-  }
+  @between(stay.since, stay.end.moment())
 }
 
 // When a clock that had `left` to go as a stay began reaches its limit, given that the stay is long

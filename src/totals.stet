@@ -69,75 +69,109 @@ pub fn Totals.all(self) -> Tally {
 
 // The totals for each state that this subject has stayed in.
 pub fn Timeline.totals(self) -> Map<State, Totals> {
-  claim @has_totals(result, :all_time)
+  claim @has_totals(result, :whole_history, :all_time)
 
-  @totals_by(:all_time)
+  @totals_by(:whole_history, :all_time)
 }
 
 // The same stays as `totals()`, with only their working time.
 pub fn Timeline.working_totals(self, calendar: Calendar) -> Map<State, Totals> {
-  claim @has_totals(result, :working_time(calendar))
+  claim @has_totals(result, :whole_history, :working_time(calendar))
 
-  @totals_by(:working_time(calendar))
+  @totals_by(:whole_history, :working_time(calendar))
 }
 
-fn Timeline.totals_by(self, measure: Measure) -> Map<State, Totals> {
-  claim @has_totals(result, measure)
+// The same states as `totals()`, with each stay cut to the period from `start` up to `end`.
+pub fn Timeline.totals_between(self, start: Moment, end: Moment) -> Map<State, Totals>
+    fails AfterClosing {
+  claim fails == (start > @closing or end > @closing)
+  claim if fails AfterClosing(late) { late.is_about(start, end, @closing) }
+  claim if succeeds { @has_totals(result, :period(start, end), :all_time) }
+
+  @totals_by(Scope.between(start, end, @closing), :all_time)
+}
+
+fn Timeline.totals_by(self, scope: Scope, measure: Measure) -> Map<State, Totals> {
+  claim @has_totals(result, scope, measure)
 
   var totals = Map<State, Totals>()
-  add_stays(edit totals, @stays, measure)
+  add_stays(edit totals, @stays, scope, measure)
   totals
 }
 
-spec fn Timeline.has_totals(self, totals: Map<State, Totals>, measure: Measure) -> Bool {
-  (every kind: Kind<State> { kind.stays_in(totals) == kind.count(@stays) })
-    and (every kind: Kind<State> { kind.micros_in(totals) == kind.micros(@stays, measure) })
+spec fn Timeline.has_totals(
+  self,
+  totals: Map<State, Totals>,
+  scope: Scope,
+  measure: Measure,
+) -> Bool {
+  (every kind: Kind<State> { kind.stays_in(totals) == kind.count(@stays, scope) })
+    and (every kind: Kind<State> {
+      kind.micros_in(totals) == kind.micros(@stays, scope, measure)
+    })
     and totals.keys() == with_states([], @stays)
 }
 
 // The totals for each state that any subject has stayed in.
 pub fn History.totals(self) -> Map<State, Totals> {
-  claim @has_totals(result, :all_time)
+  claim @has_totals(result, :whole_history, :all_time)
 
-  @totals_by(:all_time)
+  @totals_by(:whole_history, :all_time)
 }
 
 // The same stays as `totals()`, with only their working time.
 pub fn History.working_totals(self, calendar: Calendar) -> Map<State, Totals> {
-  claim @has_totals(result, :working_time(calendar))
+  claim @has_totals(result, :whole_history, :working_time(calendar))
 
-  @totals_by(:working_time(calendar))
+  @totals_by(:whole_history, :working_time(calendar))
 }
 
-fn History.totals_by(self, measure: Measure) -> Map<State, Totals> {
-  claim @has_totals(result, measure)
+// The same states as `totals()`, with each stay cut to the period from `start` up to `end`.
+pub fn History.totals_between(self, start: Moment, end: Moment) -> Map<State, Totals>
+    fails AfterClosing {
+  claim fails == (start > @closing or end > @closing)
+  claim if fails AfterClosing(late) { late.is_about(start, end, @closing) }
+  claim if succeeds { @has_totals(result, :period(start, end), :all_time) }
+
+  @totals_by(Scope.between(start, end, @closing), :all_time)
+}
+
+fn History.totals_by(self, scope: Scope, measure: Measure) -> Map<State, Totals> {
+  claim @has_totals(result, scope, measure)
 
   var totals = Map<State, Totals>()
   for i in 0..@timelines.size {
     // The stays are those of the timelines so far.
     invariant every kind: Kind<State> {
-      kind.stays_in(totals) == @timelines.values()[..i].sum(timeline => kind.count(timeline.stays))
+      kind.stays_in(totals)
+        == @timelines.values()[..i].sum(timeline => kind.count(timeline.stays, scope))
     }
 
     // The time is also that of the timelines so far.
     invariant every kind: Kind<State> {
       kind.micros_in(totals)
-        == @timelines.values()[..i].sum(timeline => kind.micros(timeline.stays, measure))
+        == @timelines.values()[..i].sum(timeline => kind.micros(timeline.stays, scope, measure))
     }
 
-    add_stays(edit totals, @timelines.value_at(i).stays, measure)
+    add_stays(edit totals, @timelines.value_at(i).stays, scope, measure)
   }
 
   totals
 }
 
-spec fn History.has_totals(self, totals: Map<State, Totals>, measure: Measure) -> Bool {
+spec fn History.has_totals(
+  self,
+  totals: Map<State, Totals>,
+  scope: Scope,
+  measure: Measure,
+) -> Bool {
   timelines = @timelines.values()
   (every kind: Kind<State> {
-    kind.stays_in(totals) == timelines.sum(timeline => kind.count(timeline.stays))
+    kind.stays_in(totals) == timelines.sum(timeline => kind.count(timeline.stays, scope))
   })
     and (every kind: Kind<State> {
-      kind.micros_in(totals) == timelines.sum(timeline => kind.micros(timeline.stays, measure))
+      kind.micros_in(totals)
+        == timelines.sum(timeline => kind.micros(timeline.stays, scope, measure))
     })
     and totals.keys() == states_in_order(timelines)
 }
@@ -145,14 +179,15 @@ spec fn History.has_totals(self, totals: Map<State, Totals>, measure: Measure) -
 fn add_stays<State: Key + Copy + Owned>(
   edit totals: Map<State, Totals>,
   stays: [Stay<State>],
+  scope: Scope,
   measure: Measure,
 ) {
   claim every kind: Kind<State> {
-    kind.stays_in(totals) == kind.stays_in(old totals) + kind.count(stays)
+    kind.stays_in(totals) == kind.stays_in(old totals) + kind.count(stays, scope)
   }
 
   claim every kind: Kind<State> {
-    kind.micros_in(totals) == kind.micros_in(old totals) + kind.micros(stays, measure)
+    kind.micros_in(totals) == kind.micros_in(old totals) + kind.micros(stays, scope, measure)
   }
 
   claim totals.keys() == with_states((old totals).keys(), stays)
@@ -160,36 +195,50 @@ fn add_stays<State: Key + Copy + Owned>(
   for i, stay in stays {
     invariant totals.keys() == with_states((old totals).keys(), stays[..i])
     invariant every kind: Kind<State> {
-      kind.stays_in(totals) == kind.stays_in(old totals) + kind.count(stays[..i])
+      kind.stays_in(totals) == kind.stays_in(old totals) + kind.count(stays[..i], scope)
     }
 
     invariant every kind: Kind<State> {
-      kind.micros_in(totals) == kind.micros_in(old totals) + kind.micros(stays[..i], measure)
+      kind.micros_in(totals) == kind.micros_in(old totals) + kind.micros(stays[..i], scope, measure)
     }
 
-    totals.get_or_insert(stay.state, Totals {}).add(stay, measure)
+    // A stay that's out of scope still gives its state a place, so that periods line up.
+    totals.get_or_insert(stay.state, Totals {}).add(stay, scope, measure)
   }
 }
 
-fn Totals.add<State: Key + Copy + Owned>(edit self, stay: Stay<State>, measure: Measure) {
+fn Totals.add<State: Key + Copy + Owned>(
+  edit self,
+  stay: Stay<State>,
+  scope: Scope,
+  measure: Measure,
+) {
+  (since, end) = scope.cut(stay) else return
   edit visits = if stay.is_return() { @returns } else { @first_visits }
-  edit tally = if stay.is_finished() { visits.finished } else { visits.in_progress }
-  tally = tally.plus(Tally { stays: 1, micros: measure.length(stay).micros() })
+  edit tally = if end is :finished(_) { visits.finished } else { visits.in_progress }
+  tally = tally.plus(Tally { stays: 1, micros: measure.between(since, end.moment()).micros() })
 }
 
 // The claims above are about each kind of stay that has a tally of its own.
 spec data Kind<State: Key + Copy + Owned> { state: State, is_return: Bool, is_finished: Bool }
 
-spec fn Kind.has(self, stay: Stay<State>) -> Bool {
-  stay.state == @state
+spec fn Kind.has(self, stay: Stay<State>, scope: Scope) -> Bool {
+  scope.has(stay)
+    and stay.state == @state
     and (stay.visit > 1) == @is_return
-    and (stay.end is :finished(_)) == @is_finished
+    and scope.sees_finish(stay) == @is_finished
 }
 
-spec fn Kind.count(self, stays: [Stay<State>]) -> Int { stays.count(stay => @has(stay)) }
+spec fn Kind.count(self, stays: [Stay<State>], scope: Scope) -> Int {
+  stays.count(stay => @has(stay, scope))
+}
 
-spec fn Kind.micros(self, stays: [Stay<State>], measure: Measure) -> Int {
-  stays.sum(stay => if @has(stay) { measure.micros(stay.since, stay.end.moment()) } else { 0 })
+spec fn Kind.micros(self, stays: [Stay<State>], scope: Scope, measure: Measure) -> Int {
+  stays.sum(stay => if @has(stay, scope) {
+    scope.micros(stay.since, stay.end.moment(), measure)
+  } else {
+    0
+  })
 }
 
 spec fn Kind.tally(self, totals: Totals) -> Tally {

@@ -1,0 +1,88 @@
+import ./helpers { history_of, hour }
+
+fn ticket_a() -> List<(Str, Int, Str)> {
+  [("A", 9, "open"), ("A", 11, "waiting"), ("A", 14, "open"), ("A", 16, "closed")]
+}
+
+fn day_of_a() -> History<Text, Text> { history_of(ticket_a(), closing: 18) }
+
+// A line for each tally that isn't empty.
+fn lines(by_state: Map<Text, Totals>) -> List<Text> {
+  var found = List<Text>()
+  for state, totals in by_state {
+    for (visit, visits) in [("first", totals.first_visits), ("return", totals.returns)] {
+      for (end, tally) in [("finished", visits.finished), ("in progress", visits.in_progress)] {
+        if tally != Tally {} {
+          found.push("{state}, {visit}: {tally.stays} {end}, {tally.hours()} h")
+        }
+      }
+    }
+  }
+
+  found
+}
+
+test "a stay is cut to the period" {
+  expect lines(day_of_a().totals_between(hour(10), hour(16))) == [
+    "open, first: 1 finished, 1 h",
+    "open, return: 1 finished, 2 h",
+    "waiting, first: 1 finished, 3 h",
+  ]
+}
+
+test "a period includes its start and not its end, and has every state" {
+  totals = day_of_a().totals_between(hour(11), hour(14))
+  expect lines(totals) == ["waiting, first: 1 finished, 3 h"]
+  expect totals.keys() == ["open", "waiting", "closed"]
+}
+
+test "a return is still a return when the first visit was before the period" {
+  expect lines(day_of_a().totals_between(hour(15), hour(16))) == ["open, return: 1 finished, 1 h"]
+}
+
+test "a period may begin before anyone had started, for all subjects or one" {
+  history = history_of(ticket_a() + [("B", 8, "open"), ("B", 14, "closed")], closing: 18)
+  expect lines(history.totals_between(hour(6), hour(14)))
+    == ["open, first: 2 finished, 8 h", "waiting, first: 1 finished, 3 h"]
+
+  of_b = history.timelines["B"].totals_between(hour(6), hour(14))
+  expect of_b.keys() == ["open", "closed"] and lines(of_b) == ["open, first: 1 finished, 6 h"]
+}
+
+test "a period that's too early, empty or backward has every state and no stays" {
+  // The last two are inside one stay.
+  (start, end) = each((6, 9), (11, 11), (14, 11), (12, 12), (13, 12))
+  history = day_of_a()
+  totals = history.totals_between(hour(start), hour(end))
+  expect totals.keys() == ["open", "waiting", "closed"] and lines(totals).is_empty()
+  expect history.timelines["A"].totals_between(hour(start), hour(end)) == totals
+}
+
+test "a period can't start or end after the closing time" {
+  (start, end, late) = each((19, 20, 19), (19, 11, 19), (11, 20, 20))
+  history = day_of_a()
+  expect history.totals_between(hour(start), hour(end)) fails AfterClosing {
+    at: hour(late),
+    closing: hour(18),
+  }
+
+  expect history.timelines["A"].totals_between(hour(start), hour(end)) fails AfterClosing {
+    at: hour(late),
+    closing: hour(18),
+  }
+}
+
+test "a stay that outlasts the period is in progress there" {
+  history = day_of_a()
+  expect lines(history.totals_between(hour(12), hour(13))) == ["waiting, first: 1 in progress, 1 h"]
+  expect history.totals_between(hour(12), hour(14) - 1us)["waiting"].first_visits.finished.stays
+    == 0
+  expect lines(history.totals_between(hour(16), hour(17))) == ["closed, first: 1 in progress, 1 h"]
+  expect lines(history.totals_between(hour(16), hour(18))) == ["closed, first: 1 in progress, 2 h"]
+}
+
+test "a stay that begins at the closing time is in no period" {
+  history = history_of(ticket_a(), closing: 16)
+  expect history.totals_between(hour(0), hour(16))["closed"] == Totals {}
+  expect history.totals()["closed"].all().stays == 1
+}
