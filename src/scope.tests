@@ -1,4 +1,4 @@
-import ./helpers { history_of, hour }
+import ./helpers { history_of, hour, london, office, ticket }
 
 fn ticket_a() -> List<(Str, Int, Str)> {
   [("A", 9, "open"), ("A", 11, "waiting"), ("A", 14, "open"), ("A", 16, "closed")]
@@ -85,4 +85,48 @@ test "a stay that begins at the closing time is in no period" {
   history = history_of(ticket_a(), closing: 16)
   expect history.totals_between(hour(0), hour(16))["closed"] == Totals {}
   expect history.totals()["closed"].all().stays == 1
+}
+
+fn turn_of_the_month() -> History<Text, Text> {
+  ticket(
+    [
+      (london("2027-01-29 15:00"), "open"),
+      (london("2027-02-01 08:00"), "waiting"),
+      (london("2027-02-01 11:00"), "closed"),
+    ],
+    closing: london("2027-02-01 12:00"),
+  )
+}
+
+test "with a calendar, a period has only its working time" {
+  history = turn_of_the_month()
+  (start, end) = (london("2027-01-29 16:00"), london("2027-02-01 11:00"))
+  working = history.working_totals_between(start, end, office())
+  expect lines(working) == ["open, first: 1 finished, 1 h", "waiting, first: 1 finished, 2 h"]
+  expect history.timelines["ticket"].working_totals_between(start, end, office()) == working
+  expect lines(history.totals_between(start, end))
+    == ["open, first: 1 finished, 64 h", "waiting, first: 1 finished, 3 h"]
+}
+
+test "a stay counts even if none of its time in the period was working time" {
+  (start, end) = (london("2027-02-01 00:00"), london("2027-02-01 11:00"))
+  expect lines(turn_of_the_month().working_totals_between(start, end, office()))
+    == ["open, first: 1 finished, 0 h", "waiting, first: 1 finished, 2 h"]
+}
+
+test "with a calendar too, a period can't start or end after the closing time" {
+  history = turn_of_the_month()
+  closing = history.closing
+  late = closing + 1us
+  (start, end) = each((closing, late), (late, closing))
+  expect history.working_totals_between(start, end, office()) fails AfterClosing {
+    at: late,
+    closing,
+  }
+
+  expect history.timelines["ticket"].working_totals_between(
+    start,
+    end,
+    office(),
+  ) fails AfterClosing { at: late, closing }
 }

@@ -91,6 +91,22 @@ pub fn Timeline.totals_between(self, start: Moment, end: Moment) -> Map<State, T
   @totals_by(Scope.between(start, end, @closing), :all_time)
 }
 
+// The same stays as `totals_between(start, end)`, with only their working time.
+pub fn Timeline.working_totals_between(
+  self,
+  start: Moment,
+  end: Moment,
+  calendar: Calendar,
+) -> Map<State, Totals> fails AfterClosing {
+  claim fails == (start > @closing or end > @closing)
+  claim if fails AfterClosing(late) { late.is_about(start, end, @closing) }
+  claim if succeeds {
+    @has_totals(result, :period(start, end), :working_time(calendar))
+  }
+
+  @totals_by(Scope.between(start, end, @closing), :working_time(calendar))
+}
+
 fn Timeline.totals_by(self, scope: Scope, measure: Measure) -> Map<State, Totals> {
   claim @has_totals(result, scope, measure)
 
@@ -134,6 +150,22 @@ pub fn History.totals_between(self, start: Moment, end: Moment) -> Map<State, To
   claim if succeeds { @has_totals(result, :period(start, end), :all_time) }
 
   @totals_by(Scope.between(start, end, @closing), :all_time)
+}
+
+// The same stays as `totals_between(start, end)`, with only their working time.
+pub fn History.working_totals_between(
+  self,
+  start: Moment,
+  end: Moment,
+  calendar: Calendar,
+) -> Map<State, Totals> fails AfterClosing {
+  claim fails == (start > @closing or end > @closing)
+  claim if fails AfterClosing(late) { late.is_about(start, end, @closing) }
+  claim if succeeds {
+    @has_totals(result, :period(start, end), :working_time(calendar))
+  }
+
+  @totals_by(Scope.between(start, end, @closing), :working_time(calendar))
 }
 
 fn History.totals_by(self, scope: Scope, measure: Measure) -> Map<State, Totals> {
