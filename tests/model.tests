@@ -1,6 +1,6 @@
 // Compares the package with a slow model that lives through a short day one hour at a time.
 
-import dwell { Anomaly, ClockStatus, Policy, Reading, StateClock }
+import dwell { Anomaly, ClockStatus, Policy, Reading, StateClock, Totals }
 import ../src/helpers { hour }
 import ./rows { Hour, Row, State, Who, build }
 
@@ -127,7 +127,10 @@ test "totals match the model" (rows: [Row], closing: Hour, policy: Policy<State>
   runs = Who.all.flat_map(who => live(who, rows, closing, policy).runs())
   by_state = build(rows, closing, policy).totals()
   expect Set.of(by_state.keys()) == Set.of(runs.map(run => run.state))
+  expect tallies_match(by_state, runs)
+}
 
+fn tallies_match(by_state: Map<State, Totals>, runs: [Run]) -> Bool {
   for state, totals in by_state {
     for (is_first, visits) in [(true, totals.first_visits), (false, totals.returns)] {
       for (is_finished, tally) in [(true, visits.finished), (false, visits.in_progress)] {
@@ -136,7 +139,43 @@ test "totals match the model" (rows: [Row], closing: Hour, policy: Policy<State>
             and (run.visit == 1) == is_first
             and run.is_finished == is_finished
         )
-        expect tally.stays == alike.size and tally.time() == alike.sum(run => run.hours) * 1h
+        if tally.stays != alike.size or tally.time() != alike.sum(run => run.hours) * 1h {
+          return false
+        }
+      }
+    }
+  }
+
+  true
+}
+
+// Goes through the period an hour at a time, and keeps the hours that each run was there for.
+fn Day.runs_between(self, start: Int, end: Int) -> List<Run> {
+  @runs().filter_map(run => {
+    var hours = 0
+    for now in start..end {
+      if run.since <= now < run.since + run.hours { hours += 1 }
+    }
+
+    if hours == 0 { return none }
+    has_left = @states[run.since..end + 1].any(state => state != run.state)
+    Run { ..run, hours, is_finished: has_left }
+  })
+}
+
+test "a period's totals match the model" (rows: [Row], closing: Hour, policy: Policy<State>) {
+  history = build(rows, closing, policy)
+  days = Who.all.map(who => live(who, rows, closing, policy))
+  for start in -1..=closing {
+    for end in -1..=closing {
+      by_state = history.totals_between(hour(start), hour(end))
+      expect by_state.keys() == history.totals().keys()
+      expect tallies_match(by_state, days.flat_map(day => day.runs_between(start, end)))
+
+      for who, timeline in history.timelines {
+        own = timeline.totals_between(hour(start), hour(end))
+        expect own.keys() == timeline.totals().keys()
+        expect tallies_match(own, days[Int(who)].runs_between(start, end))
       }
     }
   }
@@ -177,6 +216,22 @@ test "a later closing time doesn't rewrite the past" (
     for i, stay in timeline.stays {
       again = later.timelines[who].stays[i]
       expect if stay.is_finished() { again == stay } else { again.change == stay.change }
+    }
+  }
+}
+
+test "a later closing time doesn't rewrite a period's tallies" (
+  rows: [Row],
+  closing: Hour,
+  policy: Policy<State>,
+) {
+  (history, later) = (build(rows, closing, policy), build(rows, 7, policy))
+  for start in 0..=closing {
+    for end in start..=closing {
+      first = history.totals_between(hour(start), hour(end))
+      for state, totals in later.totals_between(hour(start), hour(end)) {
+        expect totals == (first.get(state) else Totals {})
+      }
     }
   }
 }

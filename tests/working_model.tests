@@ -1,6 +1,6 @@
 // Compares working time with the slow model in desks.tests.
 
-import dwell { Change, ClockStatus, History, Policy, Span, StateClock, Timeline }
+import dwell { Change, ClockStatus, History, Policy, Span, StateClock, Tally, Timeline, Totals }
 import tzdata
 import ./rows { State, Who }
 import ../src/helpers { span, utc }
@@ -73,6 +73,50 @@ test "working totals match the model" (desk: Desk, events: [Event], closing: Tic
     expect timeline.working_totals(calendar).values().sum(totals => totals.all().micros)
       == whole.micros()
   }
+}
+
+test "a period's working totals match the model, and add up" (
+  desk: Desk,
+  events: [Event],
+  moments: (Tick, Tick, Tick, Tick),
+) {
+  [start, middle, end, closing] =
+    [moments.0, moments.1, moments.2, moments.3].sorted().map(tick) else panic("there are four")
+  hours = desk.hours()
+  calendar = hours.calendar()
+  history = build(events, closing)
+  by_state = history.working_totals_between(start, end, calendar)
+  plain = history.totals_between(start, end)
+  expect by_state.keys() == history.totals().keys()
+
+  for state, totals in by_state {
+    expect tallies(totals).map(tally => tally.stays)
+      == tallies(plain[state]).map(tally => tally.stays)
+
+    var worked = 0s, at = start
+    while at < end {
+      if hours.is_working(at) {
+        worked += history.head_counts([at])[0].in_state(state) * step
+      }
+
+      at += step
+    }
+
+    expect totals.all().time() == worked
+    expect totals.all().micros
+      == history.working_totals_between(start, middle, calendar)[state].all().micros
+        + history.working_totals_between(middle, end, calendar)[state].all().micros
+  }
+
+  for _, timeline in history.timelines {
+    own = timeline.working_totals_between(start, end, calendar)
+    expect own.values().sum(totals => totals.all().micros)
+      == hours.working_time(max(start, timeline.started()), end).micros()
+  }
+}
+
+fn tallies(totals: Totals) -> List<Tally> {
+  [totals.first_visits, totals.returns].flat_map(visits => [visits.finished, visits.in_progress])
 }
 
 // Lives through a timeline one step at a time, and returns the clock's time and when it was
