@@ -68,6 +68,13 @@ fn use_every_call(count: Int, subjects: Int, states: Int, moments: Int) {
 
       _ = (history.working_totals(calendar), history.read_working_clocks(clock, calendar))
       _ = (timeline.working_totals(calendar), timeline.read_working_clock(clock, calendar))
+
+      (start, end) = (hour(count / 4), hour(count / 2))
+      _ = (history.totals_between(start, end), history.working_totals_between(start, end, calendar))
+      _ = (
+        timeline.totals_between(start, end),
+        timeline.working_totals_between(start, end, calendar),
+      )
     }
   }
 }
