@@ -86,6 +86,17 @@ fn use_every_call<Subject: Key + Copy + Owned, State: Key + Copy + Owned>(
 
   _ = history.read_clocks(clock)
   _ = (history.working_totals(calendar), history.read_working_clocks(clock, calendar))
+  for start in moments {
+    for end in moments {
+      _ = history.totals_between(start, end) catch _ { continue }
+      _ = history.working_totals_between(start, end, calendar) catch _ { continue }
+      for _, timeline in history.timelines {
+        _ = timeline.totals_between(start, end) catch _ { continue }
+        _ = timeline.working_totals_between(start, end, calendar) catch _ { continue }
+      }
+    }
+  }
+
   for _, totals in history.totals() {
     tally = totals.all()
     _ = (tally.time(), tally.hours(), tally.mean())

@@ -14,6 +14,10 @@ fn Scope.between(start: Moment, end: Moment, closing: Moment) -> Scope fails Aft
 
 // When the part of a stay that's in scope begins and how it ends, or none if there's no such part.
 fn Scope.cut<State: Key + Copy + Owned>(self, stay: Stay<State>) -> (Moment, End)? {
+  proved require @is_known(stay)
+  claim (result is not none) == @has(stay)
+  claim if result is some((_, cut_end)) { (cut_end is :finished(_)) == @sees_finish(stay) }
+
   :period(start, end) = self else return (stay.since, stay.end)
   since = max(stay.since, start)
   if since >= min(stay.end.moment(), end) { return none }
@@ -23,6 +27,15 @@ fn Scope.cut<State: Key + Copy + Owned>(self, stay: Stay<State>) -> (Moment, End
 }
 
 // The rest says the same in README.md's words, for claims to use.
+
+spec fn Scope.ends_by(self, closing: Moment) -> Bool {
+  if self is :period(_, end) { end <= closing }
+}
+
+// The scope doesn't reach past the time to which the stay is known.
+spec fn Scope.is_known<State: Key + Copy + Owned>(self, stay: Stay<State>) -> Bool {
+  if stay.end is :in_progress(closing) { @ends_by(closing) }
+}
 
 // The subject was in the stay at some moment of the period.
 spec fn Scope.has<State: Key + Copy + Owned>(self, stay: Stay<State>) -> Bool {
