@@ -10,7 +10,13 @@ part src/changes, src/clocks, src/head_counts, src/history, src/timeline, src/to
 part src/calendar, src/hours, src/measure, src/scope, src/weekly
 
 // These have no code that runs.
-part src/order, src/promises, src/rules, src/working_promises, src/working_rules
-part proofs/calendar, proofs/promises, proofs/rules, proofs/weekly, proofs/working_promises
+part src/order
+part src/period_promises
+part src/promises
+part src/rules
+part src/working_promises
+part src/working_rules
+part proofs/calendar, proofs/period_promises, proofs/promises, proofs/rules, proofs/weekly
+part proofs/working_promises
 
 must only panic explicitly

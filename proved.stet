@@ -119,6 +119,17 @@ fn use_every_call<Subject: Key + Copy + Owned, State: Key + Copy + Owned>(
       dwell.previous_is_checked(changes, closing, policy, timeline.current().state)
       dwell.listed_stay_goes_on(changes, closing, policy)
       dwell.working_times_add_up(timeline, calendar)
+      dwell.periods_add_up(history, calendar, timeline.current().state, closing, closing, closing)
+      dwell.own_periods_add_up(
+        timeline,
+        calendar,
+        timeline.current().state,
+        closing,
+        closing,
+        closing,
+      )
+      dwell.period_is_filled(timeline, calendar, closing, closing)
+      dwell.counts_if_present(timeline.current(), closing, closing)
       dwell.due_comes_true(changes, closing, policy, clock, calendar, subject, closing)
     }
   }

@@ -56,6 +56,14 @@ spec fn Scope.micros(self, from: Moment, to: Moment, measure: Measure) -> Int {
   }
 }
 
+spec fn Scope.micros_of_all<State: Key + Copy + Owned>(
+  self,
+  stays: [Stay<State>],
+  measure: Measure,
+) -> Int {
+  stays.sum(stay => @micros(stay.since, stay.end.moment(), measure))
+}
+
 // It holds the first of the two moments that's after the closing time.
 spec fn AfterClosing.is_about(self, start: Moment, end: Moment, closing: Moment) -> Bool {
   @closing == closing and @at == if start > closing { start } else { end }

@@ -126,6 +126,7 @@ spec fn Timeline.has_totals(
     and (every kind: Kind<State> {
       kind.micros_in(totals) == kind.micros(@stays, scope, measure)
     })
+    and micros_in_all(totals) == scope.micros_of_all(@stays, measure)
     and totals.keys() == with_states([], @stays)
 }
 
@@ -225,9 +226,12 @@ fn add_stays<State: Key + Copy + Owned>(
     kind.micros_in(totals) == kind.micros_in(old totals) + kind.micros(stays, scope, measure)
   }
 
+  claim micros_in_all(totals) == micros_in_all(old totals) + scope.micros_of_all(stays, measure)
   claim totals.keys() == with_states((old totals).keys(), stays)
 
   for i, stay in stays {
+    invariant micros_in_all(totals)
+      == micros_in_all(old totals) + scope.micros_of_all(stays[..i], measure)
     invariant totals.keys() == with_states((old totals).keys(), stays[..i])
     invariant every kind: Kind<State> {
       kind.stays_in(totals) == kind.stays_in(old totals) + kind.count(stays[..i], scope)
@@ -289,4 +293,15 @@ spec fn Kind.stays_in(self, totals: Map<State, Totals>) -> Int {
 
 spec fn Kind.micros_in(self, totals: Map<State, Totals>) -> Int {
   if totals.get(@state) is some(found) { @tally(found).micros } else { 0 }
+}
+
+spec fn Totals.micros(self) -> Int {
+  @first_visits.finished.micros
+    + @first_visits.in_progress.micros
+    + @returns.finished.micros
+    + @returns.in_progress.micros
+}
+
+spec fn micros_in_all<State: Key + Copy + Owned>(totals: Map<State, Totals>) -> Int {
+  totals.values().sum(by_state => by_state.micros())
 }
