@@ -1,5 +1,5 @@
 # dwell
-Turns lists of status changes into stays, revisits and head counts at any moment, with clocks that run only in the states that you choose. With a calendar, totals and clocks count only working hours. It suits support tickets, parcels, job applications and anything else that leaves such a trail. It reads no files and no system clock.
+Turns lists of status changes into stays, revisits and head counts at any moment, with clocks that run only in the states that you choose. With a calendar, totals and clocks count only working hours. Totals can cover the whole history or one period, such as a month. It suits support tickets, parcels, job applications and anything else that leaves such a trail. It reads no files and no system clock.
 
 Add it to a Stet program with `stet add DIR local/dwell`, where DIR is this folder.
 
@@ -102,6 +102,54 @@ A clock with a calendar reaches its limit at the first moment that it shows it: 
 - `:date_given_twice(date)`.
 - `:no_weekday_has_a_span`.
 
+## A month's report
+Build the history from all of your changes, and then ask it for each period. With only the month's changes, subjects that were carried over would lose time, and some returns would become first visits.
+
+```stet
+import local/dwell { Calendar, Change, History, Policy, Span, Week }
+import time { Date }
+import tzdata
+
+test "February at the desk" {
+  changes: List<Change<Text, Text>> = [
+    Change { subject: "printer", at: try time.parse("2027-01-29T15:00:00Z"), state: "open" },
+    Change { subject: "printer", at: try time.parse("2027-02-01T11:00:00Z"), state: "waiting" },
+    Change { subject: "printer", at: try time.parse("2027-02-26T15:00:00Z"), state: "open" },
+    Change { subject: "printer", at: try time.parse("2027-03-01T10:00:00Z"), state: "closed" },
+  ]
+
+  policy = Policy<Text> { simultaneous: :in_list_order, contradictory: :apply }
+  history = History.new(changes, try time.parse("2027-03-02T09:00:00Z"), policy)
+
+  // A month ends as the next one begins, at the desk's own midnight.
+  london = try tzdata.load("Europe/London")
+  start = london.start_of_day(try Date.parse("2027-02-01"))
+  end = london.start_of_day(try Date.parse("2027-03-01"))
+
+  february = history.totals_between(start, end)
+  open = try february.get("open")
+  expect open.first_visits.finished.time() == 11h  // Carried over from January.
+  expect open.returns.in_progress.time() == 57h  // Still open when February ended.
+  expect february.get("closed")?.all().stays == 0
+
+  day = [Span { start: 9h, end: 17h }]
+  week = Week { monday: day, tuesday: day, wednesday: day, thursday: day, friday: day }
+  working = history.working_totals_between(start, end, Calendar.new(london, week))
+  expect working.get("open")?.all().time() == 4h
+}
+```
+
+| Call | What it gives |
+|-|-|
+| `history.totals_between(start, end)`, `timeline.totals_between(start, end)` | The same states and order as `totals()`, with each stay cut to the period. A state that nobody was in then has empty tallies. Each call goes through all the stays. |
+| `history.working_totals_between(start, end, calendar)`, `timeline.working_totals_between(start, end, calendar)` | The same stays, with only their working time, even if that's zero. |
+
+A period includes its start and not its end. A stay counts, once, if the subject was in it at some moment of the period. So one that spans two months counts in both: the months' times add up, but their numbers of stays don't, and `mean()` is of the stays as they were cut.
+
+Whether a stay is a first visit or a return goes by the subject's whole history. It's `finished` if the subject had left it by the period's end, or left exactly then. Otherwise it's `in_progress`, even if it has finished since.
+
+A period may begin before anyone had started, and one whose end isn't later than its start has no stays. If the start or the end is after the closing time, the call fails with `AfterClosing`. So for the month so far, end the period at `history.closing`.
+
 ## The policy
 A subject's changes are applied oldest first. Those at the same moment are applied one after another, and only the state that they end in gets a stay. `simultaneous` gives their order:
 - `:in_list_order` suits a log that's written oldest first.
@@ -153,9 +201,16 @@ Working hours:
 - A running one has a due moment unless the working time ends first, and no other has one.
 - A due moment comes true: close the history then, with no change of that subject's in between, and its clock is reached at exactly that moment.
 
+Periods, for one subject or all, with or without a calendar:
+- A period's totals have the same states and order as `totals()`. Each tally counts exactly the stays of its kind that a subject was in at some moment of the period, and has exactly their time, or working time, inside it.
+- A return there is one in the whole history, and a stay that was in progress at the period's end is never totaled as finished.
+- Where one period ends as another begins, and neither runs backward, each state's times in the two add up exactly to its time in the period that spans both.
+- A subject's times in a period add up exactly to the part of the period from its first change on or, with a calendar, to that part's working time.
+- A call fails just when the start or the end is after the closing time, and `AfterClosing` holds the first of them that is, and the closing time.
+
 ### Where the proofs stop
 - They're checked for four pairs of subject and state: Ints, Texts, a Text with a plain variant as in the example, and a record with a variant that holds values. Other types run the same code, but have no proof here. To add a pair, see proved.stet.
-- "The policy" and "the table" mean their translation in src/rules.stet. That it says what this page says is for a reader to judge, though src/promises.stet proves some of that. The calendar's rule and faults are in src/working_rules.stet.
+- "The policy" and "the table" mean their translation in src/rules.stet. That it says what this page says is for a reader to judge, though src/promises.stet proves some of that. The calendar's rule and faults are in src/working_rules.stet, and a period's rules are in src/scope.stet.
 - A zone's clock shows what its `offset_at` says. The proofs can't tell whether the zone's data is right or up to date.
 - They rely on what Stet's own library says of itself, and on memory not running out.
 
@@ -168,6 +223,7 @@ Working hours:
 - That when a change is listed twice, its contradiction comes first.
 - That delivering every change twice in a row leaves the totals as they were.
 - That with every state in `:in_state_order`, retries and the list's order change no stay.
+- That changes after a period's end, and a later closing time, don't change its tallies.
 - That a call's work grows little faster than its input and its answer, even with as many states as changes, or with many special dates and clock changes.
 - That the examples above run in a program that has just added the package.
 
@@ -176,3 +232,5 @@ Apart from the proofs, tests compare the package with slow models, with and with
 test/large.stet runs a million changes through a history, its totals, a thousand head counts and a clock. That took under half a second and 140 MB when it was measured.
 
 test/large_working.stet runs a million changes over ten years, a few of them dated year 1, through working totals and two clocks, for all subjects at once and one at a time. Its slowest shape, a million subjects, took about a second and 230 MB.
+
+test/large_periods.stet makes twelve monthly reports from a million changes, with a calendar and again without. In its slowest shape, a million subjects, the 24 reports took about 1.5 s, or 2 s one subject at a time, in 230 MB.
