@@ -129,7 +129,7 @@ fn use_every_call<Subject: Key + Copy + Owned, State: Key + Copy + Owned>(
         closing,
       )
       dwell.period_is_filled(timeline, calendar, closing, closing)
-      dwell.counts_if_present(timeline.current(), closing, closing)
+      dwell.counts_if_present(timeline, closing, closing)
       dwell.due_comes_true(changes, closing, policy, clock, calendar, subject, closing)
     }
   }

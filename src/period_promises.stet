@@ -84,12 +84,19 @@ pub proof fn period_is_filled<State: Key + Copy + Owned>(
 
 // The stays that a period's totals count are those that the subject was in at some moment of it.
 pub proof fn counts_if_present<State: Key + Copy + Owned>(
-  stay: Stay<State>,
+  timeline: Timeline<State>,
   start: Moment,
   end: Moment,
 ) {
-  claim Scope.period(start, end).has(stay)
-    == any at: Moment { start <= at < end and stay.covers(at) }
+  claim if end <= timeline.closing {
+    every stay in timeline.stays {
+      Scope.period(start, end).has(stay) == any at: Moment { start <= at < end and stay.covers(at) }
+    }
+  } by {
+    prove every stay in timeline.stays {
+      if Scope.period(start, end).has(stay) { stay.covers(max(start, stay.since)) }
+    }
+  }
 }
 
 spec fn micros_in_state<State: Key + Copy + Owned>(

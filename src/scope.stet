@@ -14,7 +14,6 @@ fn Scope.between(start: Moment, end: Moment, closing: Moment) -> Scope fails Aft
 
 // When the part of a stay that's in scope begins and how it ends, or none if there's no such part.
 fn Scope.cut<State: Key + Copy + Owned>(self, stay: Stay<State>) -> (Moment, End)? {
-  proved require @is_known(stay)
   claim (result is not none) == @has(stay)
   claim if result is some((_, cut_end)) { (cut_end is :finished(_)) == @sees_finish(stay) }
 
@@ -26,22 +25,12 @@ fn Scope.cut<State: Key + Copy + Owned>(self, stay: Stay<State>) -> (Moment, End
   (since, if stay.end.moment() > end { :in_progress(end) } else { stay.end })
 }
 
-// The rest says the same in README.md's words, for claims to use.
+// The rest is for claims to use.
 
-spec fn Scope.ends_by(self, closing: Moment) -> Bool {
-  if self is :period(_, end) { end <= closing }
-}
-
-// The scope doesn't reach past the time to which the stay is known.
-spec fn Scope.is_known<State: Key + Copy + Owned>(self, stay: Stay<State>) -> Bool {
-  if stay.end is :in_progress(closing) { @ends_by(closing) }
-}
-
-// The subject was in the stay at some moment of the period.
+// The stay and the period share some time. `counts_if_present` says what that means for a subject.
 spec fn Scope.has<State: Key + Copy + Owned>(self, stay: Stay<State>) -> Bool {
   :period(start, end) = self else return true
-  first = max(start, stay.since)
-  first < end and stay.covers(first)
+  start < end and stay.since < stay.end.moment() and stay.since < end and start < stay.end.moment()
 }
 
 spec fn Scope.sees_finish<State: Key + Copy + Owned>(self, stay: Stay<State>) -> Bool {

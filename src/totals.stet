@@ -108,7 +108,6 @@ pub fn Timeline.working_totals_between(
 }
 
 fn Timeline.totals_by(self, scope: Scope, measure: Measure) -> Map<State, Totals> {
-  proved require scope.ends_by(@closing)
   claim @has_totals(result, scope, measure)
 
   var totals = Map<State, Totals>()
@@ -171,7 +170,6 @@ pub fn History.working_totals_between(
 }
 
 fn History.totals_by(self, scope: Scope, measure: Measure) -> Map<State, Totals> {
-  proved require scope.ends_by(@closing)
   claim @has_totals(result, scope, measure)
 
   var totals = Map<State, Totals>()
@@ -217,7 +215,6 @@ fn add_stays<State: Key + Copy + Owned>(
   scope: Scope,
   measure: Measure,
 ) {
-  proved require every stay in stays { scope.is_known(stay) }
   claim every kind: Kind<State> {
     kind.stays_in(totals) == kind.stays_in(old totals) + kind.count(stays, scope)
   }
@@ -252,8 +249,6 @@ fn Totals.add<State: Key + Copy + Owned>(
   scope: Scope,
   measure: Measure,
 ) {
-  proved require scope.is_known(stay)
-
   (since, end) = scope.cut(stay) else return
   edit visits = if stay.is_return() { @returns } else { @first_visits }
   edit tally = if end is :finished(_) { visits.finished } else { visits.in_progress }
