@@ -92,10 +92,6 @@ pub proof fn counts_if_present<State: Key + Copy + Owned>(
     every stay in timeline.stays {
       Scope.period(start, end).has(stay) == any at: Moment { start <= at < end and stay.covers(at) }
     }
-  } by {
-    prove every stay in timeline.stays {
-      if Scope.period(start, end).has(stay) { stay.covers(max(start, stay.since)) }
-    }
   }
 }
 
