@@ -179,43 +179,49 @@ The spec's rules:
 
 What becomes of your changes:
 - Every change starts a stay or is listed, and every stay has the subject, moment and state of a change that you gave.
-- The changes that start a stay are exactly those that the policy applies last at their moment, unless the subject was in that state already.
-- Each reason in the table that's true of a change is listed once, and no other is listed.
-- Up to the closing time, a change that's alone at its moment, or last there in the policy's order, puts its subject in its state, if it has no `previous` or the policy is `:apply`. Under `:skip`, once the subject has started, one that's alone takes effect if its `previous` is right, and otherwise leaves the subject where it was.
+- A change starts a stay exactly when it's the last that the policy applies to its subject at that moment, and the subject wasn't in that state already.
+- Each reason in the table that's true of a change is listed once, and no other is listed. Of a subject's changes at one moment, only the last that's applied can be `:already_in_state`.
+- Up to the closing time, a subject's only or last change at a moment, in the policy's order, puts it in that change's state. Under `:skip`, that holds if the change has no `previous`.
+- Under `:skip`, once a subject has started, its only change at a moment takes effect if `previous` is right. If that's wrong, the subject stays where it was.
 - A change that's listed as `:already_in_state` falls inside a stay in that state, which began earlier.
 
 The reports:
-- A stay's visit number counts the subject's stays in that state so far, and `is_return()` is true from the second on. Each of a state's four tallies has exactly the number and the time of its kind of stay, so a stay in progress is never totaled as finished.
+- A stay's visit number counts the subject's stays in that state so far, and `is_return()` is true from the second on.
+- Each stay is totaled once, with its exact time, in the right one of its state's four tallies: first visit or return, finished or in progress.
 - `all()` and `plus()` add up their tallies exactly. `time()` is exact, or none if it's too long. `mean()` is rounded down to a microsecond, and is none just when there are no stays.
 - A clock shows exactly the time spent in its states. A limit is reported as reached exactly when it was: at the first moment that the clock showed it or, for a limit of zero, when the clock first ran.
 - Timelines and clock readings have exactly the started subjects, in the order that your list first names them. Totals and head counts have exactly the states that those subjects stayed in, in the order that their stays first have them. Anomalies are in the order of your list, and head counts in the order that you asked for them.
 - `state_at` and `head_counts` fail just when you ask about a moment after the closing time, and `AfterClosing` holds such a moment of yours and the closing time.
-- No index is out of range, and no arithmetic overflows. Every call ends, and only `Tally.plus` can panic. That includes the loop in `Calendar.new`, which `stet add` says may not terminate.
 
 Working hours:
 - A calendar is refused exactly for the faults above, and the fault and place that it names are real.
 - A calendar's working moments are exactly those of the rule above, and `working_time` counts them to the microsecond.
 - A subject's stays' working times add up exactly to the working time from its first change to the closing time, and none is longer than its stay.
-- Working totals have the same states, order and numbers of stays as the others, and each tally has exactly the working time of its kind of stay.
+- Working totals have the same states, order and numbers of stays as the others, and each tally has exactly the working time of its stays.
 - A clock with a calendar shows exactly the working time spent in its states, and reaches its limit neither early nor late.
-- A running one has a due moment unless the working time ends first, and no other has one.
-- A due moment comes true: close the history then, with no change of that subject's in between, and its clock is reached at exactly that moment.
+- Its reading has a due moment exactly when it's `:running` and the calendar has enough working time left.
+- A due moment comes true: if the subject has no further change up to and including that moment, a history that closes then shows its clock as reached exactly then.
 
 Periods, for one subject or all, with or without a calendar:
-- A period's totals have the same states and order as `totals()`. Each tally counts exactly the stays of its kind that a subject was in at some moment of the period, and has exactly their time, or working time, inside it.
-- A return there is one in the whole history, and a stay that was in progress at the period's end is never totaled as finished.
+- A period's totals have the same states and order as `totals()`. They count exactly the stays that a subject was in at some moment of the period, with exactly their time, or working time, inside it. So a stay that begins at the closing time is in no period.
+- A stay is totaled as a return if it's one in the whole history, and as finished only if the subject had left it by the period's end, or left exactly then.
 - Where one period ends as another begins, and neither runs backward, each state's times in the two add up exactly to its time in the period that spans both.
 - A subject's times in a period add up exactly to the part of the period from its first change on or, with a calendar, to that part's working time.
-- A call fails just when the start or the end is after the closing time, and `AfterClosing` holds the first of them that is, and the closing time.
+- A call fails just when the start or the end is after the closing time, and `AfterClosing` holds that moment and the closing time. If both are late, it holds the start.
+
+Every call:
+- No index is out of range, no arithmetic overflows, and only `Tally.plus` can panic.
+- Every call ends, even `Calendar.new`, whose loop `stet add` says may not terminate.
 
 ### Where the proofs stop
 - They're checked for four pairs of subject and state: Ints, Texts, a Text with a plain variant as in the example, and a record with a variant that holds values. Other types run the same code, but have no proof here. To add a pair, see proved.stet.
-- "The policy" and "the table" mean their translation in src/rules.stet. That it says what this page says is for a reader to judge, though src/promises.stet proves some of that. The calendar's rule and faults are in src/working_rules.stet, and a period's rules are in src/scope.stet.
+- The proofs follow this page's rules as they're written in Stet, and only a reader can check that the two agree. The policy and the table of reasons are in src/rules.stet, the calendar's rule and faults in src/working_rules.stet, and a period's rules in src/scope.stet.
+- They show that your policy was followed, and not that it suits your log. Check `history.anomalies` for that.
 - A zone's clock shows what its `offset_at` says. The proofs can't tell whether the zone's data is right or up to date.
-- They rely on what Stet's own library says of itself, and on memory not running out.
+- The proofs rely on what Stet's own library says of itself, and on memory not running out.
 
 ### What's checked at run time
-- A clock's limit can't be negative, so use `Limit.of` on one from outside.
+- Making a `StateClock` with a negative limit panics, so use `Limit.of` on a limit from outside.
 - `Tally.plus`, which `totals()` and `all()` use, panics past 2^56 stays, which is more than a history can hold. That's the one `panic` that `stet add` mentions.
 
 ### What's only tested
