@@ -1,7 +1,9 @@
 import time { Date }
 import tzdata
 import zone { Zone }
-import ../dwell { Calendar, Change, History, Policy, Span, SpecialDate, Week }
+import ../dwell {
+  Calendar, Change, Contradictory, History, Policy, Simultaneous, Span, SpecialDate, Week,
+}
 
 pub fn hour(n: Int) -> Moment { Moment.epoch() + n * 1h }
 
@@ -18,6 +20,22 @@ pub fn history_of(rows: [(Str, Int, Str)], closing: Int) -> History<Text, Text> 
 pub fn ticket(rows: [(Moment, Str)], closing: Moment) -> History<Text, Text> {
   changes = rows.map(((at, state)) => Change<Text, Text> { subject: "ticket", at, state })
   History.new(changes, closing, Policy { simultaneous: :in_list_order, contradictory: :apply })
+}
+
+// Builds the history of one subject, "ticket", from (hour, previous, state) rows, up to 18:00.
+pub fn day_of(
+  rows: [(Int, Str?, Str)],
+  simultaneous: Simultaneous<Text> = :in_list_order,
+  contradictory: Contradictory = :apply,
+) -> History<Text, Text> {
+  changes = rows.map(((at, previous, state)) => Change<Text, Text> {
+    subject: "ticket",
+    at: hour(at),
+    state,
+    previous,
+  })
+
+  History.new(changes, hour(18), Policy { simultaneous, contradictory })
 }
 
 // Open from Friday afternoon, waiting from Saturday, and open again from Sunday to Monday morning.
