@@ -118,6 +118,8 @@ fn use_every_call<Subject: Key + Copy + Owned, State: Key + Copy + Owned>(
       dwell.last_change_wins(changes, closing, policy)
       dwell.previous_is_checked(changes, closing, policy, timeline.current().state)
       dwell.listed_stay_goes_on(changes, closing, policy)
+      dwell.previous_is_seen_or_listed(changes, closing, policy)
+      dwell.only_first_change_misses_start(changes, closing, policy, 0, timeline.current().state)
       dwell.working_times_add_up(timeline, calendar)
       dwell.periods_add_up(history, calendar, timeline.current().state, closing, closing, closing)
       dwell.own_periods_add_up(

@@ -198,6 +198,50 @@ proof fn latest_is_applied<Subject: Key + Copy + Owned, State: Key + Copy + Owne
   if input.just_before(change) is some(other) { latest_is_applied(input, other) }
 }
 
+proof fn first_has_none_applied_before<Subject: Key + Copy + Owned, State: Key + Copy + Owned>(
+  input: Input<Subject, State>,
+  change: Int,
+) {
+  decreases input.turn(change)
+  claim if input.is_in_time(change) {
+    input.is_first(change) == (input.applied_before(change) is none)
+  }
+
+  if range_list(0, input.changes.size).first_where(other => input.goes_before(other, change))
+      is some(earlier) {
+    none_goes_between(input, earlier, change)
+  }
+}
+
+proof fn unlisted_previous_is_seen<Subject: Key + Copy + Owned, State: Key + Copy + Owned>(
+  input: Input<Subject, State>,
+  anomalies: [Anomaly<State>],
+  timeline: Timeline<State>,
+  position: Size,
+) {
+  spec change = input.changes[position]
+
+  require timeline.is_built_for(input, position), not is_listed(anomalies, position)
+  require input.changes.size <= Size.largest()
+  require every anomaly: Anomaly<State> {
+    anomalies.count_of(anomaly) == Int(input.is_true(anomaly))
+  }
+
+  claim if change.previous is some(state) {
+    timeline.was_in_until(state, change.at) or input.comes_straight_from(position, state)
+  }
+
+  state = change.previous else return
+  prove not input.is_true(Anomaly { change: position, reason: :start_missing(state) })
+  latest = input.applied_before(position) else return
+  actual = input.changes[latest].state
+  prove not input.is_true(Anomaly { change: position, reason: :duplicate_of(latest) })
+  prove not input.is_true(Anomaly { change: position, reason: :contradiction_applied(actual) })
+  prove not input.is_true(Anomaly { change: position, reason: :contradiction_skipped(actual) })
+  prove actual == state
+  state_before_is_on_timeline(input, timeline, position)
+}
+
 proof fn no_change_vanishes<Subject: Key + Copy + Owned, State: Key + Copy + Owned>(
   input: Input<Subject, State>,
   anomalies: [Anomaly<State>],

@@ -42,6 +42,8 @@ pub type Reason<State: Key + Copy + Owned> =
   // The subject was in this state, and not in the change's `previous`.
   | contradiction_applied(State)
   | contradiction_skipped(State)
+  // It's the subject's first change, but it came from this state, which the history never saw.
+  | start_missing(State)
 
 // Sorts the positions of some changes into the order in which they're applied.
 fn sort_for_applying<Subject: Key + Copy + Owned, State: Key + Copy + Owned>(

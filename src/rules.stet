@@ -148,6 +148,8 @@ spec fn Input.is_true(self, anomaly: Anomaly<State>) -> Bool {
     :already_in_state => @wins(change) and @state_before(change) == @state(change)
     :contradiction_applied(state) => @is_contradiction(change, state) and @is_applied(change)
     :contradiction_skipped(state) => @is_contradiction(change, state) and not @is_applied(change)
+    :start_missing(state) =>
+      @is_in_time(change) and latest is none and @changes[change].previous == state
   }
 }
 

@@ -19,6 +19,10 @@ fn live(who: Who, rows: [Row], closing: Hour, policy: Policy<State>) -> Day {
         continue
       }
 
+      if state is none and row.previous is some(earlier) {
+        day.anomalies.push(Anomaly { change, reason: :start_missing(earlier) })
+      }
+
       if state is some(actual) and row.previous is not none and row.previous != actual {
         if policy.contradictory is :skip {
           day.anomalies.push(Anomaly { change, reason: :contradiction_skipped(actual) })

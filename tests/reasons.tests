@@ -33,8 +33,17 @@ fn expect_true_reasons(rows: [Row], closing: Hour, policy: Policy<State>) {
 
     reasons = reasons_for(position, history)
     expect (reasons == [:after_closing]) == (row.at > closing)
-    expect starts_stay == (reasons is [] | [:contradiction_applied(_)])
-    expect reasons is [] | [_] | [:contradiction_applied(_), :superseded_by(_) | :already_in_state]
+    expect starts_stay == (reasons is [] | [:contradiction_applied(_) | :start_missing(_)])
+    expect reasons is []
+      | [_]
+      | [:contradiction_applied(_), :superseded_by(_) | :already_in_state]
+      | [:start_missing(_), :superseded_by(_)]
+
+    // A `previous` that the history doesn't bear out is never passed over.
+    if row.previous is some(named)
+        and reasons.all(reason => reason is :superseded_by(_) | :already_in_state) {
+      expect stay_before?.state == named or rivals.any(other => rows[other].state == named)
+    }
 
     for reason in reasons {
       match reason {
@@ -48,6 +57,10 @@ fn expect_true_reasons(rows: [Row], closing: Hour, policy: Policy<State>) {
           expect (reason is :contradiction_skipped(_)) == (policy.contradictory is :skip)
           expect row.previous is some(named) and named != actual
           expect stay_before?.state == actual or rivals.any(other => rows[other].state == actual)
+        }
+        :start_missing(earlier) => {
+          expect row.previous == earlier and stays[0].since == hour(row.at)
+          expect rivals.all(other => not reasons_for(other, history).has(:superseded_by(position)))
         }
       }
     }
@@ -73,7 +86,10 @@ test "each reason is true of any three changes at one moment" {
   opened = Row { who: :ann, at: 1, state: :open, previous: none }
   for a in choices {
     for b in choices {
-      for c in choices { expect_true_reasons([opened, a, b, c], 3, policy) }
+      for c in choices {
+        expect_true_reasons([opened, a, b, c], 3, policy)
+        expect_true_reasons([a, b, c], 3, policy)
+      }
     }
   }
 }
