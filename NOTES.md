@@ -19,6 +19,8 @@
 13. A period's totals count a stay once if the subject was in it at some moment of the period, with only its time inside the period. Whether it's a return goes by the whole history.
 14. Where one period ends as another begins, each state's times in the two add up exactly to its time in the period that spans both.
 15. A subject's times in a period add up exactly to the part of the period from its first change on or, with a calendar, to that part's working time.
+16. A started subject has exactly one change listed as `:start_missing` if its first change names an earlier state, and otherwise none.
+17. A change that names the state it came from is listed, unless the history bears that out.
 
 ## Other rules
 - A change is contradictory only if it names the state it came from, and the subject wasn't in that state. There's no table of allowed moves.
@@ -28,7 +30,6 @@
 - A retry isn't a duplicate if another change came between at that moment. So open→held, held→done and a retry of open→held, all at one moment, end in held under list order and `:apply`.
 - Only the policy orders simultaneous changes, and `previous` doesn't. If held→done is listed before open→held at one moment, list order ends in held, and lists a contradiction.
 - `:skip` doesn't recover after a lost change. If open→held is lost, the subject stays open, and each later change is skipped and listed, until one comes from open or has no `previous`.
-- A subject's first change is never a contradiction, whatever its `previous` says.
 - A subject whose changes are all after the closing time has no timeline and no clock reading.
 - Leaving a state and coming back at the same moment doesn't break the stay.
 - Of a subject's changes at one moment, only the last that's applied can be `:already_in_state`. An earlier one is superseded, even if it only repeated the subject's state, and a second copy is a duplicate.

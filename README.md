@@ -170,6 +170,17 @@ A change may name the state that it came from, as `previous`. If the subject was
 | `:already_in_state` | The subject had been in that state since an earlier moment, and its stay goes on. |
 | `:contradiction_applied(state)` | The subject was in this state, and not in `previous`. The change may be listed again, as superseded or already in its state. |
 | `:contradiction_skipped(state)` | The same, and the change was left out. |
+| `:start_missing(state)` | It's the subject's first change, in the policy's order, but its `previous` names this state, which may be the one that it enters. It isn't a contradiction, and was applied. It may be listed again, as superseded. |
+
+### A log that has lost a subject's start
+An export that begins on a date cuts off the subjects that began earlier. The log can't say when they did, so no stay is made up, and the history of a subject with `:start_missing` begins at the first change that's left:
+- **Its times are too short.** What came earlier is in no stay, total or period, and head counts leave the subject out until then.
+- **Its visits are numbered from there,** so a return can count as a first visit.
+- **Its clocks can show too little,** so they can be reached or due too late, or hide a breach. Take a ticket that was open from 09:00, and a log with only open→held at 12:00, held→open at 14:00 and open→done at 16:00. A 4 h clock on open was really reached at 15:00, but is paused with 2 h left.
+
+So export those subjects' earlier changes too, or mark their figures as incomplete. **A lost start can't be seen if the first change has no `previous`.** Nothing is listed then, and the figures are just as wrong.
+
+A complete log gets this reason too, if the policy puts the wrong one of a subject's opening changes first, or if a new subject's `previous` is a placeholder such as `""`. Pass none for that.
 
 ## What's proved
 The spec's rules:
@@ -183,6 +194,8 @@ What becomes of your changes:
 - Each reason in the table that's true of a change is listed once, and no other is listed. Of a subject's changes at one moment, only the last that's applied can be `:already_in_state`.
 - Up to the closing time, a subject's only or last change at a moment, in the policy's order, puts it in that change's state. Under `:skip`, that holds if the change has no `previous`.
 - Under `:skip`, once a subject has started, its only change at a moment takes effect if `previous` is right. If that's wrong, the subject stays where it was.
+- A started subject has exactly one change listed as `:start_missing` if its first change has a `previous`, and otherwise none. It's that change, with that state.
+- A change with a `previous` is listed, unless the subject was in that state until then, or an earlier one of its changes at that moment was to that state.
 - A change that's listed as `:already_in_state` falls inside a stay in that state, which began earlier.
 
 The reports:
@@ -226,7 +239,7 @@ Every call:
 
 ### What's only tested
 - `hours()`, which is a float, and the wording of `AfterClosing` and `CalendarError`.
-- That when a change is listed twice, its contradiction comes first.
+- That when a change is listed twice, its contradiction or missing start comes first.
 - That delivering every change twice in a row leaves the totals as they were.
 - That with every state in `:in_state_order`, retries and the list's order change no stay.
 - That changes after a period's end, and a later closing time, don't change its tallies.

@@ -153,6 +153,8 @@ fn Trail.apply(edit self, take move: Move<State>, previous: State?, contradictor
   }
 
   latest = @latest else {
+    // A first change has nothing to contradict, so it's always applied.
+    if previous is some(state) { @list(move.change, :start_missing(state)) }
     @latest = move
     return
   }

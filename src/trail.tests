@@ -13,10 +13,16 @@ fn trail_of(steps: [(Int, Str?, Str)], contradictory: Contradictory = :apply) ->
 
 fn Trail.kept(self) -> List<Size> { @moves.map(move => move.change) }
 
-test "changes that follow one another aren't listed, whatever the first came from" {
+test "changes that follow one another aren't listed" {
+  trail = trail_of([(1, none, "open"), (2, "open", "held"), (3, none, "open")], each(:apply, :skip))
+  expect trail.kept() == [0, 1, 2] and trail.anomalies.is_empty()
+}
+
+test "a first change is applied whatever it came from, and is listed with that state" {
   trail =
     trail_of([(1, "draft", "open"), (2, "open", "held"), (3, none, "open")], each(:apply, :skip))
-  expect trail.kept() == [0, 1, 2] and trail.anomalies.is_empty()
+  expect trail.kept() == [0, 1, 2]
+  expect trail.anomalies == [Anomaly { change: 0, reason: :start_missing("draft") }]
 }
 
 test "a repeated state doesn't start a stay" {
