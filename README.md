@@ -156,11 +156,13 @@ A subject's changes are applied oldest first. Those at the same moment are appli
 - `:in_reverse_list_order` suits an export that's newest first.
 - `:in_state_order([:open, :waiting, :closed])` follows your workflow. States that you leave out go first, and any ties that remain go in list order.
 
-For a log with retries, or in no order, use `:in_state_order` and name every state. The stays are then the same however the list is ordered, and however often a change is repeated with its own moment. The list orders don't suit such a log: a retry that comes after another change at that moment isn't a duplicate, and `previous` never orders changes. The price is that a subject who really went backward within one moment ends in the later state.
+For a log with retries, or in no order, use `:in_state_order` and name every state. The stays are then the same however the list is ordered, and however often a change is repeated with its own moment. The list orders don't suit such a log: a retry that comes after another change at that moment isn't a duplicate, and `previous` never orders changes.
+
+The price is that a subject who really went backward within one moment ends in the later state. **With `:skip`, its later changes can then be dropped too,** even if the log is complete. Take the order open, held, done, and a log with open at 09:00, open→held and held→open at 11:00, and open→done at 12:00. The ticket is put in held at 11:00, so the 12:00 change is skipped, and it's held until the closing time. `:apply` recovers at the next change, so the ticket is held for an hour and then done. If subjects can go backward within a moment, use `:apply`, or a list order if your log is in order and has no retries.
 
 A change may name the state that it came from, as `previous`. If the subject was in another state, the change is a contradiction. `contradictory` says what happens then:
 - `:apply` believes the new state, which suits a log with gaps.
-- `:skip` leaves the subject where it was, which suits a log with stale writes. It doesn't recover after a lost change, but goes on skipping until a change agrees with that state or has no `previous`.
+- `:skip` leaves the subject where it was, which suits a log with stale writes. It doesn't recover after a lost change, or after simultaneous ones that were put in the wrong order, but goes on skipping until a change agrees with that state or has no `previous`.
 
 | An anomaly's reason | What happened to the change |
 |-|-|
