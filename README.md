@@ -160,6 +160,8 @@ For a log with retries, or in no order, use `:in_state_order` and name every sta
 
 The price is that a subject who really went backward within one moment ends in the later state. **With `:skip`, its later changes can then be dropped too,** even if the log is complete. Take the order open, held, done, and a log with open at 09:00, open→held and held→open at 11:00, and open→done at 12:00. The ticket is put in held at 11:00, so the 12:00 change is skipped, and it's held until the closing time. `:apply` recovers at the next change, so the ticket is held for an hour and then done. If subjects can go backward within a moment, use `:apply`, or a list order if your log is in order and has no retries.
 
+**A state that's missing from the order loses to every named one** at the same moment, since it goes first and any change that's applied after it supersedes it. With that order, and open and open→spam both at 09:00, the ticket was spam but is reported as open, and a 4 h clock on open is reached at 13:00. So when your workflow gains a state, you must add it to the order.
+
 A change may name the state that it came from, as `previous`. If the subject was in another state, the change is a contradiction. `contradictory` says what happens then:
 - `:apply` believes the new state, which suits a log with gaps.
 - `:skip` leaves the subject where it was, which suits a log with stale writes. It doesn't recover after a lost change, or after simultaneous ones that were put in the wrong order, but goes on skipping until a change agrees with that state or has no `previous`.

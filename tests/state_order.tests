@@ -1,7 +1,7 @@
 // Checks what README.md says that `:in_state_order` costs.
 
-import dwell { Anomaly, History, Simultaneous }
-import ../src/helpers { day_of }
+import dwell { Anomaly, History, Simultaneous, StateClock }
+import ../src/helpers { day_of, hour }
 
 const workflow: Simultaneous<Text> = :in_state_order(["open", "held", "done"])
 
@@ -28,4 +28,21 @@ test "going backward within a moment strands a ticket under skipping, but not un
   for history in [skipped, applied, listed] {
     expect not history.anomalies.any(anomaly => anomaly.reason is :start_missing(_))
   }
+}
+
+test "a state that's missing from the order loses to a named one, until it's added" {
+  rows: List<(Int, Str?, Str)> = [(9, none, "open"), (9, "open", "spam")]
+  missing = day_of(rows, workflow)
+  expect stays_in(missing) == [("open", 9h)]
+  expect missing.anomalies == [
+    Anomaly { change: 1, reason: :start_missing("open") },
+    Anomaly { change: 1, reason: :superseded_by(0) },
+  ]
+
+  clock = StateClock<Text> { runs_in: ["open"], limit: 4h }
+  expect missing.timelines["ticket"].read_clock(clock).status == :reached(hour(13))
+
+  added = day_of(rows, :in_state_order(["open", "held", "done", "spam"]))
+  expect stays_in(added) == [("spam", 9h)]
+  expect added.anomalies == [Anomaly { change: 0, reason: :superseded_by(1) }]
 }
