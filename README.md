@@ -85,7 +85,7 @@ test "eight working hours over Christmas" {
 
 A moment is working time exactly when the zone's clock then shows a time inside a span of that local date. So a skipped local time never counts, and a repeated one counts both times. There's no working time outside the local years 0 to 9999.
 
-A span's `start` and `end` are what the clock shows, in whole minutes from `0h` to `24h`. It includes its start and not its end. Spans come in any order, overlaps count once, and a night shift is two spans. A special date's spans replace its weekday's.
+A span's `start` and `end` are what the clock shows, in whole minutes from `0h` to `24h`. It includes its start and not its end. Spans come in any order, overlaps count once, and a night shift is two spans. A special date's spans replace its weekday's, from midnight to midnight, so [canceling a night shift](#canceling-a-night-shift) takes two.
 
 | Call | What it gives |
 |-|-|
@@ -101,6 +101,41 @@ A clock with a calendar reaches its limit at the first moment that it shows it: 
 - `:bad_span(bad)` has the weekday or date, the span's position in its list, counting from 0, and the fault: `:leaves_the_day`, `:ends_too_soon` (it doesn't end after it starts) or `:not_in_whole_minutes`.
 - `:date_given_twice(date)`.
 - `:no_weekday_has_a_span`.
+
+### Canceling a night shift
+**A special date runs from midnight to midnight,** so a holiday doesn't cancel a night shift. With shifts from 22:00 to 06:00 and Friday as a holiday, Thursday night's shift counts 2 h and Friday night's still counts 6 h. To cancel one whole shift, make both of its dates special, and give each the spans that it has from other shifts.
+
+```stet
+import local/dwell { Calendar, Span, SpecialDate, Week }
+import time { Date }
+import tzdata
+
+test "no shift on Christmas night" {
+  (morning, evening) = (Span { start: 0h, end: 6h }, Span { start: 22h, end: 24h })
+  both = [morning, evening]
+  calendar = Calendar.new(
+    try tzdata.load("Europe/London"),
+    Week {
+      monday: [evening],
+      tuesday: both,
+      wednesday: both,
+      thursday: both,
+      friday: both,
+      saturday: [morning],
+    },
+    [
+      // Friday keeps the end of Thursday's shift.
+      SpecialDate { date: try Date.parse("2026-12-25"), spans: [morning] },
+      // If a shift began on Saturday night, this would keep `evening`.
+      SpecialDate { date: try Date.parse("2026-12-26"), spans: [] },
+    ],
+  )
+
+  friday_noon = try time.parse("2026-12-25T12:00:00Z")
+  expect calendar.working_time(friday_noon - 24h, friday_noon) == 8h
+  expect calendar.working_time(friday_noon, friday_noon + 24h) == 0h
+}
+```
 
 ## A month's report
 Build the history from all of your changes, and then ask it for each period. With only the month's changes, subjects that were carried over would lose time, and some returns would become first visits.

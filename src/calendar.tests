@@ -36,6 +36,32 @@ test "a special date's spans replace its weekday's, and their overlaps count onc
   expect days.map(day => calendar.on_london_day(day)) == [8h, 7h, 0h, 8h]
 }
 
+test "a holiday cuts two night shifts short, and two special dates cancel one" {
+  (morning, evening) = (span(0h, 6h), span(22h, 24h))
+  both = [morning, evening]
+  week = Week {
+    monday: [evening],
+    tuesday: both,
+    wednesday: both,
+    thursday: both,
+    friday: both,
+    saturday: [morning],
+  }
+
+  (friday, saturday) = (date("2026-12-25"), date("2026-12-26"))
+  holiday = Calendar.new(london_zone(), week, [SpecialDate { date: friday, spans: [] }])
+  canceled = Calendar.new(london_zone(), week, [
+    SpecialDate { date: friday, spans: [morning] },
+    SpecialDate { date: saturday, spans: [] },
+  ])
+
+  noon = london("2026-12-25 12:00")
+  expect holiday.working_time(noon - 24h, noon) == 2h
+  expect holiday.working_time(noon, noon + 24h) == 6h
+  expect canceled.working_time(noon - 24h, noon) == 8h
+  expect canceled.working_time(noon, noon + 24h) == 0h
+}
+
 test "a date that a zone skipped has no working time, even if it's special" {
   // Samoa went from Thursday 29 December 2011 to Saturday the 31st.
   friday = SpecialDate { date: date("2011-12-30"), spans: [span(0h, 24h)] }

@@ -35,7 +35,7 @@ fn Week.on(self, weekday: Weekday) -> [Span] {
   }
 }
 
-// A local date whose spans replace its weekday's. A holiday has none.
+// A local date whose spans replace its weekday's, from midnight to midnight. A holiday has none.
 pub data SpecialDate { date: Date, spans: List<Span> }
 
 pub type CalendarError = bad_span(BadSpan) | date_given_twice(Date) | no_weekday_has_a_span

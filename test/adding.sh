@@ -11,7 +11,7 @@ stet new . tool empty
 report=$(stet add "$package" local/dwell 2>&1) || { echo "$report"; exit 1; }
 if echo "$report" | grep 'unproved'; then exit 1; fi
 
-for example in 1 2 3; do
+for example in 1 2 3 4; do
   awk -v wanted=$example '/^```/ { inside = /stet/ && ++seen == wanted; next } inside' \
     "$package/README.md" > src/main.tests
   grep -q '^test ' src/main.tests
