@@ -89,11 +89,13 @@ A span's `start` and `end` are what the clock shows, in whole minutes from `0h` 
 
 | Call | What it gives |
 |-|-|
-| `Calendar.new(zone, week, special_dates)` | A calendar. This takes a few milliseconds, so make it once. The calls below are then as quick for a stay of centuries as for one of hours. |
+| `Calendar.new(zone, week, special_dates)` | A calendar. This takes about 5 ms and 0.6 MB in a zone with summer time, so make it once and share it. The calls below are then as quick for a stay of centuries as for one of hours. |
 | `calendar.working_time(from, to)` | The working time between two moments, or zero if the second isn't later. |
 | `stay.working_time(calendar)` | The part of its `elapsed()` that was working time. |
 | `history.working_totals(calendar)`, `timeline.working_totals(calendar)` | The same states, order and numbers of stays as `totals()`, with only their working time. |
 | `history.read_working_clocks(clock, calendar)`, `timeline.read_working_clock(clock, calendar)` | The clock's `elapsed` and `status` in working time, and when it's `due`. |
+
+**Calendars are large, so share one among customers with the same hours,** zone and special dates. One each for 2,000 London customers takes about 10 s and 1.2 GB. Storing the same calendar in each customer's record copies it, which takes nearly as much memory. So make one `Frozen.of(calendar)`, store that in each record, and pass its `.value` to the calls above.
 
 A clock with a calendar reaches its limit at the first moment that it shows it: Friday at 17:00, and not Monday at 09:00. A limit of zero is reached at the first working moment in one of its states, which may be the closing time. Running or paused goes by the subject's state alone, even at night. `due` is when a running clock will reach its limit if the subject stays put. It's none if the working time ends first, or if the clock is paused or reached.
 

@@ -12,8 +12,8 @@ const first_moment = Moment.epoch() - (1 << 59) * 1us
 const end_of_time = 1 << 60
 
 // Working hours in a time zone. Making one goes through every clock change up to the year 9999,
-// which takes a few milliseconds, so keep it. A question then costs the same however long a time it
-// covers.
+// which takes about 5 ms and 0.6 MB with summer time, so keep it and share it. A question then
+// costs the same however long a time it covers.
 pub type Calendar {
   weekly: Weekly,
   // These divide up all of time, oldest first.
