@@ -1,12 +1,12 @@
 # Notes
 
 ## Open questions about the spec
-- **In a period's totals, is a stay finished if it ran past the period's end, and finished before the closing time?** The ticket doesn't say, and none of its cases has one. Taken as no: it's in progress, as it was when the period ended. So a month's tallies don't change when later changes come in, and a stay is finished in only one month. One that finished exactly at the period's end is finished, as the cases have it.
+None.
 
 ## Rules that must always hold
 1. A subject's stays add up exactly to the time from its first change to the closing time.
 2. At any moment, each started subject is in exactly one state, and a head count counts it once, there.
-3. A stay still in progress is never reported as finished. In a period's totals, that includes one that was still in progress at the period's end.
+3. A stay still in progress is never reported as finished. In a period's totals, that includes one that was still in progress at the period's end, even if it has finished since.
 4. No change vanishes: it starts a stay, or it's listed with the reason. No stay is made up.
 5. Totals count each stay once, as a first visit or as a return, and lose no time however large they get.
 6. A clock counts only time in its chosen states, and reaches its limit neither early nor late.
