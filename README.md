@@ -289,7 +289,7 @@ Every call:
 
 Apart from the proofs, tests compare the package with slow models, with and without a calendar, and check each listed reason against the finished history.
 
-test/large.stet runs a million changes through a history, its totals, a thousand head counts and a clock. That took under half a second and 140 MB when it was measured.
+test/large.stet runs a million changes through a history, its totals, a thousand head counts and a clock. That took under half a second and 140 MB when it was measured. It also lists half a million lost starts among a million changes, which took as long and 190 MB.
 
 test/large_working.stet runs a million changes over ten years, a few of them dated year 1, through working totals and two clocks, for all subjects at once and one at a time. Its slowest shape, a million subjects, took about a second and 230 MB.
 

@@ -1,6 +1,6 @@
 // Runs a million changes through every call, in shapes that would show work that grows too fast.
 
-import dwell { Change, History, Policy, StateClock }
+import dwell { Anomaly, Change, History, Policy, StateClock }
 
 const size = 1_000_000
 
@@ -11,6 +11,7 @@ fn main() {
   run("one long trail", subjects: 1, states: 7, moments: size)
   run("all at one moment", subjects: 1, states: 7, moments: 1)
   run("a thousand states", subjects: 1000, states: 1009, moments: size)
+  lose_every_start()
 }
 
 fn run(shape: Str, subjects: Int, states: Int, moments: Int) {
@@ -43,6 +44,32 @@ fn run(shape: Str, subjects: Int, states: Int, moments: Int) {
 
   on_clocks = readings.values().sum(reading => i128(reading.elapsed.micros()))
   if on_clocks != history.totals()[0].all().micros { fail WrongAnswer { about: "clocks" } }
+}
+
+// Each subject's first change is superseded too, so sorting has to keep its two listings in order.
+fn lose_every_start() {
+  subjects = size / 2
+  changes = List.filled_by(size, i => Change<Int, Int> {
+    subject: i * 7919 % subjects,
+    at: minute(0),
+    state: 2 - i / subjects,
+    previous: 1 - i / subjects,
+  })
+
+  start = Clock.monotonic()
+  history = History.new(changes, minute(1), Policy<Int> {
+    simultaneous: :in_reverse_list_order,
+    contradictory: :skip,
+  })
+
+  Console.print("every start lost: {Clock.monotonic() - start}")
+
+  expected = List.filled_by(size, i => Anomaly<Int> {
+    change: subjects + i / 2,
+    reason: if i % 2 == 0 { :start_missing(0) } else { :superseded_by(i / 2) },
+  })
+
+  if history.anomalies != expected { fail WrongAnswer { about: "lost starts" } }
 }
 
 fn minute(n: Int) -> Moment { Moment.epoch() + n * 1m }
