@@ -89,8 +89,6 @@ proof fn finds_moment(weekly: Weekly, worked: Int, minute: Int) {
   prove local.floor_div(minute_micros) == found
   prove found.floor_div(week_minutes) == minutes.floor_div(total)
     and found.floor_mod(week_minutes) == minute
-  prove weekly.whole_minutes(found) == minutes
-  unfold weekly.covers(local)
   weekly_step(weekly, local)
   weekly_rises(weekly, local + 1, -(1 << 60))
 }
