@@ -85,7 +85,7 @@ test "eight working hours over Christmas" {
 
 A moment is working time exactly when the zone's clock then shows a time inside a span of that local date. So a skipped local time never counts, and a repeated one counts both times. There's no working time outside the local years 0 to 9999.
 
-A span's `start` and `end` are what the clock shows, in whole minutes from `0h` to `24h`. It includes its start and not its end. Spans come in any order, overlaps count once, and a night shift is two spans. A special date's spans replace its weekday's, from midnight to midnight, so [canceling a night shift](#canceling-a-night-shift) takes two.
+A span's `start` and `end` are what the clock shows, in whole minutes from `0h` to `24h`. It includes its start and not its end. Spans come in any order, overlaps count once, and a night shift is two spans. A special date's spans replace its weekday's, from midnight to midnight, so [canceling a night shift](#canceling-a-night-shift) takes two special dates.
 
 | Call | What it gives |
 |-|-|
@@ -211,7 +211,7 @@ A change may name the state that it came from, as `previous`. If the subject was
 | `:already_in_state` | The subject had been in that state since an earlier moment, and its stay goes on. |
 | `:contradiction_applied(state)` | The subject was in this state, and not in `previous`. The change may be listed again, as superseded or already in its state. |
 | `:contradiction_skipped(state)` | The same, and the change was left out. |
-| `:start_missing(state)` | It's the subject's first change, in the policy's order, but its `previous` names this state, which may be the one that it enters. It isn't a contradiction, and was applied. It may be listed again, as superseded. |
+| `:start_missing(state)` | It's a started subject's first change, in the policy's order, but its `previous` names this state, which may be the one that it enters. It isn't a contradiction, and was applied. It may be listed again, as superseded. |
 
 ### A log that has lost a subject's start
 An export that begins on a date cuts off the subjects that began earlier. The log can't say when they did, so no stay is made up, and the history of a subject with `:start_missing` begins at the first change that's left:
