@@ -1,4 +1,5 @@
-// Why a Calendar's periods count its working microseconds. Moments here are in microseconds.
+// Why a Calendar's stretches count its working microseconds. Moments here are in microseconds.
+// Each `worked_by` is code, and claims to equal the spec function `count` of the same type.
 
 part of dwell
 
@@ -31,32 +32,32 @@ proof fn pace_rises(pace: Pace, weekly: Weekly, from: Int, to: Int) {
   }
 }
 
-// The working microseconds before a moment, if this period lasts that long.
-spec fn Period.worked_by(self, at: Int, weekly: Weekly) -> Int {
+// The working microseconds before a moment, if this stretch lasts that long.
+spec fn Stretch.count(self, at: Int, weekly: Weekly) -> Int {
   @worked + @pace.count(at, weekly) - @pace.count(@since.micros(), weekly)
 }
 
-// Each period starts after the one before, and carries on its count.
-spec fn are_joined(periods: [Period], weekly: Weekly) -> Bool {
-  (every later in 0..periods.size {
-    every earlier in 0..later { periods[earlier].since < periods[later].since }
+// Each stretch starts after the one before, and carries on its count.
+spec fn are_joined(stretches: [Stretch], weekly: Weekly) -> Bool {
+  (every later in 0..stretches.size {
+    every earlier in 0..later { stretches[earlier].since < stretches[later].since }
   })
-    and every i in 1..periods.size {
-      periods[i].worked == periods[i - 1].worked_by(periods[i].since.micros(), weekly)
+    and every i in 1..stretches.size {
+      stretches[i].worked == stretches[i - 1].count(stretches[i].since.micros(), weekly)
     }
 }
 
-spec fn is_in_period(at: Int, periods: [Period], i: Int) -> Bool {
-  0 <= i < periods.size
-    and periods[i].since.micros() <= at
-    and (i + 1 == periods.size or at < periods[i + 1].since.micros())
+spec fn is_in_stretch(at: Int, stretches: [Stretch], i: Int) -> Bool {
+  0 <= i < stretches.size
+    and stretches[i].since.micros() <= at
+    and (i + 1 == stretches.size or at < stretches[i + 1].since.micros())
 }
 
 spec fn Calendar.covers(self, at: Int) -> Bool {
   opaque
 
-  any i, period in @periods {
-    is_in_period(at, @periods, i) and period.pace.covers(at, @weekly)
+  any i, stretch in @stretches {
+    is_in_stretch(at, @stretches, i) and stretch.pace.covers(at, @weekly)
   }
 }
 
@@ -79,38 +80,38 @@ proof fn calendar_rises(calendar: Calendar, from: Int, to: Int) {
   if from < to { calendar_rises(calendar, from, to - 1) }
 }
 
-// A period's own count is right, from its start to its end.
-proof fn period_counts(calendar: Calendar, i: Int, at: Int) {
-  spec periods = calendar.periods
+// A stretch's own count is right, from its start to its end.
+proof fn stretch_counts(calendar: Calendar, i: Int, at: Int) {
+  spec stretches = calendar.stretches
 
-  require 0 <= i < periods.size and periods[i].since.micros() <= at
-  require i + 1 == periods.size or at <= periods[i + 1].since.micros()
-  decreases (i, at - periods[i].since.micros())
+  require 0 <= i < stretches.size and stretches[i].since.micros() <= at
+  require i + 1 == stretches.size or at <= stretches[i + 1].since.micros()
+  decreases (i, at - stretches[i].since.micros())
 
-  claim calendar.count(at) == periods[i].worked_by(at, calendar.weekly)
+  claim calendar.count(at) == stretches[i].count(at, calendar.weekly)
 
-  if at > periods[i].since.micros() {
-    period_counts(calendar, i, at - 1)
-    pace_rises(periods[i].pace, calendar.weekly, at - 1, at)
+  if at > stretches[i].since.micros() {
+    stretch_counts(calendar, i, at - 1)
+    pace_rises(stretches[i].pace, calendar.weekly, at - 1, at)
   } else if i > 0 {
-    period_counts(calendar, i - 1, at)
+    stretch_counts(calendar, i - 1, at)
   }
 }
 
-proof fn period_covers(calendar: Calendar, i: Int, at: Int) {
-  require is_in_period(at, calendar.periods, i)
-  claim calendar.covers(at) == calendar.periods[i].pace.covers(at, calendar.weekly)
+proof fn stretch_covers(calendar: Calendar, i: Int, at: Int) {
+  require is_in_stretch(at, calendar.stretches, i)
+  claim calendar.covers(at) == calendar.stretches[i].pace.covers(at, calendar.weekly)
 }
 
-// The last period never ends, and has no working time.
+// The last stretch never ends, and has no working time.
 proof fn work_ends(calendar: Calendar) {
-  spec last = calendar.periods.size - 1
+  spec last = calendar.stretches.size - 1
 
   claim every at: Moment {
-    calendar.count(at.micros() + 1) <= calendar.periods[last].worked
+    calendar.count(at.micros() + 1) <= calendar.stretches[last].worked
   } by {
-    spec end = max(at.micros() + 1, calendar.periods[last].since.micros())
-    period_counts(calendar, last, end)
+    spec end = max(at.micros() + 1, calendar.stretches[last].since.micros())
+    stretch_counts(calendar, last, end)
   }
 }
 
@@ -141,20 +142,20 @@ proof fn calendar_is_ordered(calendar: Calendar) {
   }
 }
 
-// A count that's between two periods' is reached inside the first.
-proof fn period_has(calendar: Calendar, i: Int, at: Int) {
-  spec periods = calendar.periods
+// A count that's between two stretches' is reached inside the first.
+proof fn stretch_has(calendar: Calendar, i: Int, at: Int) {
+  spec stretches = calendar.stretches
   spec weekly = calendar.weekly
 
-  require 0 <= i < periods.size - 1 and periods[i].pace.covers(at, weekly)
-  require periods[i].worked <= periods[i].worked_by(at, weekly) < periods[i + 1].worked
+  require 0 <= i < stretches.size - 1 and stretches[i].pace.covers(at, weekly)
+  require stretches[i].worked <= stretches[i].count(at, weekly) < stretches[i + 1].worked
 
-  claim is_in_period(at, periods, i)
-  claim calendar.covers(at) and calendar.count(at) == periods[i].worked_by(at, weekly)
+  claim is_in_stretch(at, stretches, i)
+  claim calendar.covers(at) and calendar.count(at) == stretches[i].count(at, weekly)
 
-  pace_rises(periods[i].pace, weekly, at + 1, periods[i].since.micros())
-  pace_rises(periods[i].pace, weekly, periods[i + 1].since.micros(), at)
-  period_counts(calendar, i, at)
+  pace_rises(stretches[i].pace, weekly, at + 1, stretches[i].since.micros())
+  pace_rises(stretches[i].pace, weekly, stretches[i + 1].since.micros(), at)
+  stretch_counts(calendar, i, at)
 }
 
 proof fn measure_rises(measure: Measure) {

@@ -17,15 +17,15 @@ const end_of_time = 1 << 60
 pub type Calendar {
   weekly: Weekly,
   // These divide up all of time, oldest first.
-  periods: List<Period>,
+  stretches: List<Stretch>,
 }
-  claim @periods.size > 0 and @periods[0].since == first_moment and @periods[0].worked == 0
-  claim @periods[@periods.size - 1].pace is :idle
-  claim are_joined(@periods, @weekly)
+  claim @stretches.size > 0 and @stretches[0].since == first_moment and @stretches[0].worked == 0
+  claim @stretches[@stretches.size - 1].pace is :idle
+  claim are_joined(@stretches, @weekly)
 
-// A stretch of time with one pace, which lasts until the next period. `worked` is the working
+// A stretch of time with one pace, which lasts until the next begins. `worked` is the working
 // microseconds before it.
-data Period { since: Moment, worked: Int, pace: Pace }
+data Stretch { since: Moment, worked: Int, pace: Pace }
 
 // None of the time is working time, all of it is, or it follows the week at this offset from UTC.
 type Pace = idle | busy | weekly(OffsetSeconds)
@@ -44,24 +44,24 @@ pub fn Calendar.new(zone: Zone, week: Week, special_dates: [SpecialDate] = []) -
   weekly = Weekly.new(week)
   in_order = special_dates.sorted_by(special => special.date.day_number())
 
-  var periods = List<Period>(), since = first_moment, worked = 0
+  var stretches = List<Stretch>(), since = first_moment, worked = 0
   loop {
-    // The periods so far reach from the first moment up to `since`, and `worked` is their total.
-    invariant are_joined(periods, weekly)
-    invariant every period in periods { period.since < since }
-    invariant if periods.size == 0 {
+    // The stretches so far reach from the first moment up to `since`, and `worked` is their total.
+    invariant are_joined(stretches, weekly)
+    invariant every stretch in stretches { stretch.since < since }
+    invariant if stretches.size == 0 {
       since == first_moment and worked == 0
     } else {
-      periods[0].since == first_moment
-        and periods[0].worked == 0
-        and worked == periods[periods.size - 1].worked_by(since.micros(), weekly)
+      stretches[0].since == first_moment
+        and stretches[0].worked == 0
+        and worked == stretches[stretches.size - 1].count(since.micros(), weekly)
     }
 
     // Each one's pace is right for all of its moments.
     invariant every at: Moment {
-      every i, period in periods {
-        if at < since and is_in_period(at.micros(), periods, i) {
-          period.pace.covers(at.micros(), weekly) == hours.cover(at, zone)
+      every i, stretch in stretches {
+        if at < since and is_in_stretch(at.micros(), stretches, i) {
+          stretch.pace.covers(at.micros(), weekly) == hours.cover(at, zone)
         }
       }
     }
@@ -70,9 +70,9 @@ pub fn Calendar.new(zone: Zone, week: Week, special_dates: [SpecialDate] = []) -
 
     offset = zone.offset_at(since).seconds
     (pace, local_end) = pace_at(local_micros(since, offset), offset, in_order, proof_only(hours))
-    periods.push(Period { since, worked, pace })
+    stretches.push(Stretch { since, worked, pace })
 
-    // A period ends when the pace or the zone's offset changes.
+    // A stretch ends when the pace or the zone's offset changes.
     clock_change = zone.next_change(since)?.micros() else end_of_time
     end = Moment.checked_from_micros(min(local_end - offset * 1_000_000, clock_change)) else break
     proof pace_rises(pace, weekly, since.micros(), end.micros())
@@ -80,10 +80,10 @@ pub fn Calendar.new(zone: Zone, week: Week, special_dates: [SpecialDate] = []) -
     since = end
   }
 
-  calendar = Calendar { weekly, periods }
+  calendar = Calendar { weekly, stretches }
   prove every at: Moment { calendar.is_working(at) == hours.cover(at, zone) } by {
-    spec i = calendar.periods.partition_point(period => period.since <= at) - 1
-    period_covers(calendar, i, at.micros())
+    spec i = calendar.stretches.partition_point(stretch => stretch.since <= at) - 1
+    stretch_covers(calendar, i, at.micros())
   }
 
   calendar
@@ -177,11 +177,11 @@ pub fn Calendar.working_time(self, from: Moment, to: Moment) -> Duration {
 fn Calendar.worked_by(self, at: Moment) -> Int {
   claim result == @count(at.micros()) and 0 <= result <= 1 << 60
 
-  i = @periods.partition_point(period => period.since <= at) - 1
-  period = @periods[i]
-  proof period_counts(self, i, at.micros())
-  period.worked
-    + (period.pace.worked_by(at, @weekly) - period.pace.worked_by(period.since, @weekly))
+  i = @stretches.partition_point(stretch => stretch.since <= at) - 1
+  stretch = @stretches[i]
+  proof stretch_counts(self, i, at.micros())
+  stretch.worked
+    + (stretch.pace.worked_by(at, @weekly) - stretch.pace.worked_by(stretch.since, @weekly))
 }
 
 // The first moment by which this much working time has passed since `from`, or for 0s, the first
@@ -223,27 +223,27 @@ fn Calendar.moment_of(self, worked: Int) -> Moment? {
     every at: Moment { @count(at.micros() + 1) <= worked }
   }
 
-  i = @periods.partition_point(period => period.worked <= worked) - 1
-  period = @periods[i]
+  i = @stretches.partition_point(stretch => stretch.worked <= worked) - 1
+  stretch = @stretches[i]
   proof {
     work_ends(self)
-    period_counts(self, 0, first_moment.micros())
-    period_counts(self, i, period.since.micros())
-    calendar_rises(self, first_moment.micros(), period.since.micros())
+    stretch_counts(self, 0, first_moment.micros())
+    stretch_counts(self, i, stretch.since.micros())
+    calendar_rises(self, first_moment.micros(), stretch.since.micros())
   }
 
-  count = period.pace.worked_by(period.since, @weekly) + (worked - period.worked)
-  micros = match period.pace {
-    // The search passes over every idle period but the last, which has no end.
+  count = stretch.pace.worked_by(stretch.since, @weekly) + (worked - stretch.worked)
+  micros = match stretch.pace {
+    // The search passes over every idle stretch but the last, which has no end.
     :idle => return none
     :busy => count
     :weekly(offset) => {
-      proof weekly_rises(@weekly, -(1 << 60), local_micros(period.since, offset))
-      proof weekly_rises(@weekly, local_micros(@periods[i + 1].since, offset), 1 << 60)
+      proof weekly_rises(@weekly, -(1 << 60), local_micros(stretch.since, offset))
+      proof weekly_rises(@weekly, local_micros(@stretches[i + 1].since, offset), 1 << 60)
       @weekly.moment_of(count) - offset * 1_000_000
     }
   }
 
-  proof period_has(self, i, micros)
+  proof stretch_has(self, i, micros)
   Moment.epoch() + micros * 1us
 }
