@@ -6,17 +6,28 @@ pub module
 import time { Date }
 import zone { OffsetSeconds, Zone }
 
-part src/changes, src/clocks, src/head_counts, src/history, src/timeline, src/totals, src/trail
-part src/calendar, src/hours, src/measure, src/scope, src/weekly
+// Each topic has the same file name in every folder that it's in:
+// - src/ has the code, with each function's claims at its top. Nothing in the other folders runs.
+// - rules/ has README.md's rules as spec functions, which the public calls' claims name.
+// - promises/ has what a user can count on across several calls, or of the finished history.
+// - proofs/ has the lemmas, and the spec functions that are about how the code works inside.
 
-// These have no code that runs.
-part src/order
-part src/period_promises
-part src/promises
-part src/rules
-part src/working_promises
-part src/working_rules
-part proofs/calendar, proofs/period_promises, proofs/promises, proofs/rules, proofs/weekly
-part proofs/working_promises
+// From a list of changes to each subject's stays.
+part src/changes, rules/changes, promises/changes, proofs/changes
+part src/trail, proofs/trail
+part src/timeline
+part src/history, rules/history
+
+// Reports on those stays.
+part src/head_counts
+part src/totals
+part src/scope, promises/periods, proofs/periods
+part src/clocks, promises/clocks, proofs/clocks
+
+// Which time counts.
+part src/hours, rules/hours
+part src/weekly, proofs/weekly
+part src/calendar, promises/calendar, proofs/calendar
+part src/measure
 
 must only panic explicitly

@@ -1,19 +1,6 @@
-// The steps behind src/working_promises.stet.
+// Why a due moment comes true.
 
 part of dwell
-
-proof fn first_stays_add_up<State: Key + Copy + Owned>(
-  timeline: Timeline<State>,
-  calendar: Calendar,
-  count: Int,
-) {
-  require 0 <= count <= timeline.stays.size
-  claim timeline.stays[..count].sum(stay => calendar.working_micros(stay.since, stay.end.moment()))
-    == calendar.working_micros(timeline.stays[0].since, timeline.boundary(count))
-
-  calendar_is_ordered(calendar)
-  if count > 0 { first_stays_add_up(timeline, calendar, count - 1) }
-}
 
 // The subject has no change between the two closing times.
 spec fn Input.is_quiet_until(self, later: Moment, subject: Subject) -> Bool {

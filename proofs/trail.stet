@@ -1,4 +1,4 @@
-// Why applying a subject's changes in turn does what src/rules.stet says.
+// Why applying a subject's changes in turn does what rules/changes.stet says.
 
 part of dwell
 

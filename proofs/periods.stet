@@ -1,4 +1,4 @@
-// The steps behind src/period_promises.stet.
+// Why periods add up, and are filled by their stays.
 
 part of dwell
 

@@ -1,5 +1,5 @@
 // What a user can count on, said of the finished history. These take only the order of turns from
-// src/rules.stet, so they check the rest of it.
+// rules/changes.stet, so they check the rest of it.
 
 part of dwell
 

@@ -1,4 +1,4 @@
-// Why a timeline that follows src/rules.stet keeps src/promises.stet.
+// Why a timeline that follows rules/changes.stet keeps promises/changes.stet.
 
 part of dwell
 
