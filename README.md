@@ -269,7 +269,7 @@ Every call:
 
 ### Where the proofs stop
 - They're checked for four pairs of subject and state: Ints, Texts, a Text with a plain variant as in the example, and a record with a variant that holds values. Other types run the same code, but have no proof here. To add a pair, see proved.stet.
-- The proofs follow this page's rules as they're written in Stet, and only a reader can check that the two agree. The policy and the table of reasons are in rules/changes.stet, the calendar's rule and faults in rules/hours.stet, and a period's rules in src/scope.stet.
+- The proofs follow this page's rules as they're written in Stet, and only a reader can check that the two agree. The policy and the table of reasons are in rules/changes.stet, the calendar's rule and faults in rules/hours.stet, and a period's rules in rules/periods.stet.
 - They show that your policy was followed, and not that it suits your log. Check `history.anomalies` for that.
 - A zone's clock shows what its `offset_at` says. The proofs can't tell whether the zone's data is right or up to date.
 - The proofs rely on what Stet's own library says of itself, and on memory not running out.

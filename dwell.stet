@@ -20,8 +20,9 @@ part src/history, rules/history
 
 // Reports on those stays.
 part src/head_counts
-part src/totals
-part src/scope, promises/periods, proofs/periods
+part src/tallies
+part src/totals, rules/totals
+part src/periods, rules/periods, promises/periods, proofs/periods
 part src/clocks, promises/clocks, proofs/clocks
 
 // Which time counts.

@@ -94,10 +94,3 @@ pub proof fn counts_if_present<State: Key + Copy + Owned>(
     }
   }
 }
-
-spec fn micros_in_state<State: Key + Copy + Owned>(
-  totals: Map<State, Totals>,
-  state: State,
-) -> Int {
-  if totals.get(state) is some(found) { found.micros() } else { 0 }
-}

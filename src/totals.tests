@@ -37,20 +37,6 @@ test "a tally has a mean only if it has stays" {
   expect totals["held"].returns.in_progress.mean() is none
 }
 
-test "a mean is rounded down" {
-  expect Tally { stays: 3, micros: 5 }.mean() == 1us
-  expect Tally { stays: 3, micros: 0 }.mean() == 0s
-}
-
-test "hours keep their fraction" {
-  expect Tally { stays: 1, micros: 90m.micros() }.hours() == 1.5
-}
-
-test "a total has a time up to the longest Duration" {
-  expect Tally { stays: 2, micros: 1 << 60 }.time()?.micros() == 1 << 60
-  expect Tally { stays: 2, micros: (1 << 60) + 1 }.time() is none
-}
-
 test "a total that's too long for a Duration, or even an Int, is still exact" {
   subjects = each(5, 100)
   hours = 87_600_000  // About 10,000 years.

@@ -1,31 +1,6 @@
-// Which part of a history a total covers.
+// What README.md says of a period, for the claims on totals to use.
 
 part of dwell
-
-// A period includes its start and not its end.
-type Scope = whole_history | period(Moment, Moment)
-
-// Either moment may be the late one, since a period can end before it starts.
-fn Scope.between(start: Moment, end: Moment, closing: Moment) -> Scope fails AfterClosing {
-  if start > closing { fail AfterClosing { at: start, closing } }
-  if end > closing { fail AfterClosing { at: end, closing } }
-  :period(start, end)
-}
-
-// When the part of a stay that's in scope begins and how it ends, or none if there's no such part.
-fn Scope.cut<State: Key + Copy + Owned>(self, stay: Stay<State>) -> (Moment, End)? {
-  claim (result is not none) == @has(stay)
-  claim if result is some((_, cut_end)) { (cut_end is :finished(_)) == @sees_finish(stay) }
-
-  :period(start, end) = self else return (stay.since, stay.end)
-  since = max(stay.since, start)
-  if since >= min(stay.end.moment(), end) { return none }
-
-  // A stay that outlasts the period was still in progress at its end.
-  (since, if stay.end.moment() > end { :in_progress(end) } else { stay.end })
-}
-
-// The rest is for claims to use.
 
 // The stay and the period share some time. `counts_if_present` says what that means for a subject.
 spec fn Scope.has<State: Key + Copy + Owned>(self, stay: Stay<State>) -> Bool {
