@@ -23,12 +23,12 @@ part src/head_counts
 part src/tallies
 part src/totals, rules/totals
 part src/periods, rules/periods, promises/periods, proofs/periods
-part src/clocks, promises/clocks, proofs/clocks
+part src/clocks, rules/clocks, promises/clocks, proofs/clocks
 
 // Which time counts.
 part src/hours, rules/hours
 part src/weekly, proofs/weekly
-part src/calendar, promises/calendar, proofs/calendar
-part src/measure
+part src/calendar, rules/calendar, promises/calendar, proofs/calendar
+part src/measure, rules/measure, proofs/measure
 
 must only panic explicitly

@@ -158,22 +158,6 @@ proof fn stretch_has(calendar: Calendar, i: Int, at: Int) {
   stretch_counts(calendar, i, at)
 }
 
-proof fn measure_rises(measure: Measure) {
-  claim every from: Moment {
-    every to: Moment {
-      if to <= from { measure.micros(from, to) == 0 }
-    }
-  }
-
-  claim if measure is :working_time(calendar) {
-    every a: Moment {
-      every b: Moment {
-        if a <= b { calendar.count(a.micros()) <= calendar.count(b.micros()) }
-      }
-    }
-  }
-}
-
 proof fn first_stays_add_up<State: Key + Copy + Owned>(
   timeline: Timeline<State>,
   calendar: Calendar,

@@ -89,21 +89,6 @@ pub fn Calendar.new(zone: Zone, week: Week, special_dates: [SpecialDate] = []) -
   calendar
 }
 
-// The claim on `Calendar.new` says which moments these are.
-pub spec fn Calendar.is_working(self, at: Moment) -> Bool { @covers(at.micros()) }
-
-// How many of the microseconds from one moment up to another are working time.
-pub spec fn Calendar.working_micros(self, from: Moment, to: Moment) -> Int {
-  opaque
-
-  claim result == max(@count(to.micros()) - @count(from.micros()), 0) by {
-    calendar_rises(self, from.micros(), to.micros())
-    calendar_rises(self, to.micros(), from.micros())
-  }
-
-  range_list(from.micros(), to.micros()).count(at => @covers(at))
-}
-
 fn local_micros(at: Moment, offset: OffsetSeconds) -> LocalMicros {
   at.micros() + offset * 1_000_000
 }
@@ -196,22 +181,6 @@ fn Calendar.deadline(self, from: Moment, left: Duration) -> Moment? {
   // The end of the last microsecond may be long before the start of the next.
   last = try @moment_of(worked + left.micros() - 1)
   last + 1us
-}
-
-// `left` has passed at the deadline, and at no earlier moment. With none, it never passes.
-spec fn Calendar.is_deadline(self, deadline: Moment?, from: Moment, left: Duration) -> Bool {
-  (if deadline is some(at) {
-    from <= at and @working_micros(from, at) == left.micros() and (left > 0s or @is_working(at))
-  })
-    and every earlier: Moment {
-      if from <= earlier and (if deadline is some(at) { earlier < at } else { true }) {
-        if left > 0s {
-          @working_micros(from, earlier) < left.micros()
-        } else {
-          not @is_working(earlier)
-        }
-      }
-    }
 }
 
 // The working moment that has this many working microseconds before it, if there is one.

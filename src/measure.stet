@@ -4,18 +4,6 @@ part of dwell
 
 type Measure = all_time | working_time(read Calendar)
 
-spec fn Measure.counts(self, at: Moment) -> Bool {
-  if self is :working_time(calendar) { calendar.is_working(at) }
-}
-
-// How much of the time from one moment up to another counts.
-spec fn Measure.micros(self, from: Moment, to: Moment) -> Int {
-  match self {
-    :all_time => max(to.micros() - from.micros(), 0)
-    :working_time(calendar) => calendar.working_micros(from, to)
-  }
-}
-
 fn Measure.between(self, from: Moment, to: Moment) -> Duration {
   proved require from <= to
   claim result.micros() == @micros(from, to) and 0s <= result <= to - from
