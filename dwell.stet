@@ -15,11 +15,11 @@ import zone { OffsetSeconds, Zone }
 // From a list of changes to each subject's stays.
 part src/changes, rules/changes, promises/changes, proofs/changes
 part src/trail, proofs/trail
-part src/timeline
-part src/history, rules/history
+part src/timeline, rules/timeline, promises/timeline, proofs/timeline
+part src/history, rules/history, proofs/history
 
 // Reports on those stays.
-part src/head_counts
+part src/head_counts, proofs/head_counts
 part src/tallies
 part src/totals, rules/totals
 part src/periods, rules/periods, promises/periods, proofs/periods

@@ -146,8 +146,3 @@ spec fn Input.is_alone_at_its_moment(self, position: Int) -> Bool {
     i == position or other.subject != change.subject or other.at != change.at
   }
 }
-
-// The subject was in this state just before this moment.
-pub spec fn Timeline.was_in_until(self, state: State, at: Moment) -> Bool {
-  any stay in @stays { stay.state == state and stay.since < at <= stay.end.moment() }
-}

@@ -138,3 +138,22 @@ spec fn Anomaly.is_known_later(self) -> Bool { @reason is :superseded_by(_) | :a
 spec fn Trail.is_pending(self, anomaly: Anomaly<State>) -> Bool {
   anomaly.is_known_later() and @latest?.change == anomaly.change
 }
+
+spec fn Trail.is_in_order(self) -> Bool {
+  is_trail(@moves) and every move in @moves { @latest is some(latest) and move.at < latest.at }
+}
+
+spec fn Trail.started(self) -> Moment? { (@moves.first() else @latest)?.at }
+
+spec fn Trail.accounts_for(self, change: Int) -> Bool {
+  is_listed(@anomalies, change)
+    or (@latest is some(latest) and latest.change == change)
+    or any move in @moves { move.change == change }
+}
+
+spec fn Move.is_in<State: Key + Copy + Owned, Subject: Key + Copy + Owned>(
+  self,
+  changes: [Change<Subject, State>],
+) -> Bool {
+  changes.get(@change) is some(change) and change.at == @at and change.state == @state
+}

@@ -1,6 +1,48 @@
-// The order in which subjects and states are reported, for claims to use.
+// How a history's stays and anomalies have to match its changes, and the order in which subjects
+// and states are reported, for claims to use.
 
 part of dwell
+
+spec fn has_started<Subject: Key + Copy + Owned, State: Key + Copy + Owned>(
+  subject: Subject,
+  changes: [Change<Subject, State>],
+  closing: Moment,
+) -> Bool {
+  any change in changes { change.subject == subject and change.at <= closing }
+}
+
+// Each stay has the moment and the state of the change that it names, which is this subject's.
+spec fn Timeline.comes_from<State: Key + Copy + Owned, Subject: Key + Copy + Owned>(
+  self,
+  changes: [Change<Subject, State>],
+  subject: Subject,
+) -> Bool {
+  every stay in @stays {
+    changes.get(stay.change) is some(change)
+      and change.subject == subject
+      and change.at == stay.since
+      and change.state == stay.state
+  }
+}
+
+spec fn Timeline.follows_policy<State: Key + Copy + Owned, Subject: Key + Copy + Owned>(
+  self,
+  input: Input<Subject, State>,
+  subject: Subject,
+) -> Bool {
+  (every stay in @stays { input.starts_stay(stay.change) })
+    and every position, change in input.changes {
+      if change.subject == subject and input.starts_stay(position) { @has_stay_from(position) }
+    }
+}
+
+spec fn Timeline.has_stay_from(self, change: Int) -> Bool {
+  any stay in @stays { stay.change == change }
+}
+
+spec fn is_listed<State: Key + Copy + Owned>(anomalies: [Anomaly<State>], change: Int) -> Bool {
+  any anomaly in anomalies { anomaly.change == change }
+}
 
 // Each subject once, in the order that these changes first name them.
 spec fn subjects_in_order<Subject: Key + Copy + Owned, State: Key + Copy + Owned>(

@@ -93,20 +93,3 @@ fn Simultaneous.ranks(self) -> Map<State, Int> {
 
   ranks
 }
-
-spec fn Simultaneous.has_ranks(self, ranks: Map<State, Int>) -> Bool {
-  if self is :in_state_order(states) {
-    every state: State { ranks.get(state) == states.find(state) }
-  }
-}
-
-spec fn is_oldest_first<Subject: Key + Copy + Owned, State: Key + Copy + Owned>(
-  positions: [Size],
-  changes: [Change<Subject, State>],
-) -> Bool {
-  (every position in positions { position < changes.size }) and every later in 0..positions.size {
-    every earlier in 0..later {
-      changes[positions[earlier]].at <= changes[positions[later]].at
-    }
-  }
-}

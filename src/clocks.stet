@@ -149,6 +149,3 @@ pub fn History.read_working_clocks(
 
   readings
 }
-
-// The moment at which the first `count` stays end.
-spec fn Timeline.boundary(self, count: Int) -> Moment { @stays.get(count)?.since else @closing }

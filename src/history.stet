@@ -157,62 +157,3 @@ fn positions_by_subject<Subject: Key + Copy + Owned, State: Key + Copy + Owned>(
 
   groups
 }
-
-spec fn has_started<Subject: Key + Copy + Owned, State: Key + Copy + Owned>(
-  subject: Subject,
-  changes: [Change<Subject, State>],
-  closing: Moment,
-) -> Bool {
-  any change in changes { change.subject == subject and change.at <= closing }
-}
-
-// Each stay has the moment and the state of the change that it names, which is this subject's.
-spec fn Timeline.comes_from<State: Key + Copy + Owned, Subject: Key + Copy + Owned>(
-  self,
-  changes: [Change<Subject, State>],
-  subject: Subject,
-) -> Bool {
-  every stay in @stays {
-    changes.get(stay.change) is some(change)
-      and change.subject == subject
-      and change.at == stay.since
-      and change.state == stay.state
-  }
-}
-
-spec fn Timeline.follows_policy<State: Key + Copy + Owned, Subject: Key + Copy + Owned>(
-  self,
-  input: Input<Subject, State>,
-  subject: Subject,
-) -> Bool {
-  (every stay in @stays { input.starts_stay(stay.change) })
-    and every position, change in input.changes {
-      if change.subject == subject and input.starts_stay(position) { @has_stay_from(position) }
-    }
-}
-
-spec fn Timeline.starts_first<State: Key + Copy + Owned, Subject: Key + Copy + Owned>(
-  self,
-  changes: [Change<Subject, State>],
-  subject: Subject,
-) -> Bool {
-  every change in changes {
-    if change.subject == subject { @started() <= change.at }
-  }
-}
-
-spec fn Timeline.is_right<State: Key + Copy + Owned, Subject: Key + Copy + Owned>(
-  self,
-  input: Input<Subject, State>,
-  subject: Subject,
-) -> Bool {
-  opaque
-
-  @comes_from(input.changes, subject)
-    and @starts_first(input.changes, subject)
-    and @follows_policy(input, subject)
-}
-
-spec fn Timeline.has_stay_from(self, change: Int) -> Bool {
-  any stay in @stays { stay.change == change }
-}

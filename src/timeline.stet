@@ -54,14 +54,6 @@ pub fn Stay.working_time(self, calendar: Calendar) -> Duration {
   calendar.working_time(@since, @end.moment())
 }
 
-// At the moment of a change, the subject is already in its new state.
-pub spec fn Stay.covers(self, at: Moment) -> Bool {
-  match @end {
-    :finished(left) => @since <= at < left
-    :in_progress(closing) => @since <= at <= closing
-  }
-}
-
 // A subject's stays, oldest first.
 pub type Timeline<State: Key + Copy + Owned> {
   pub readonly stays: List<Stay<State>>,
@@ -86,12 +78,6 @@ pub type Timeline<State: Key + Copy + Owned> {
 
   claim visits_are_numbered(@stays)
 
-spec fn visits_are_numbered<State: Key + Copy + Owned>(stays: [Stay<State>]) -> Bool {
-  every i, stay in stays {
-    stay.visit == 1 + stays[..i].count(earlier => earlier.state == stay.state)
-  }
-}
-
 // Nothing is known about the time after the closing time, so an answer there would be a guess.
 pub data AfterClosing { at: Moment, closing: Moment }
 
@@ -101,13 +87,6 @@ pub AfterClosing is Shown {
 
 // A change that moves its subject to another state.
 data Move<State: Key + Copy + Owned> { at: Moment, state: State, change: Size }
-
-// Each move is later than those before it, and changes the state.
-spec fn is_trail<State: Key + Copy + Owned>(moves: [Move<State>]) -> Bool {
-  (every later in 0..moves.size {
-    every earlier in 0..later { moves[earlier].at < moves[later].at }
-  }) and every i in 1..moves.size { moves[i - 1].state != moves[i].state }
-}
 
 fn Timeline.new(moves: [Move<State>], closing: Moment) -> Timeline<State> {
   proved require moves.size > 0 and is_trail(moves)
@@ -136,10 +115,6 @@ fn Timeline.new(moves: [Move<State>], closing: Moment) -> Timeline<State> {
   }
 
   Timeline { stays, closing }
-}
-
-spec fn Stay.is_started_by(self, move: Move<State>) -> Bool {
-  @since == move.at and @state == move.state and @change == move.change
 }
 
 // The moment of the subject's first change.
@@ -171,16 +146,4 @@ pub fn Timeline.state_at(self, at: Moment) -> State? fails AfterClosing {
   if at > @closing { fail AfterClosing { at, closing: @closing } }
   begun = @stays.partition_point(stay => stay.since <= at)
   if begun == 0 { none } else { @stays[begun - 1].state }
-}
-
-// From its first change to the closing time, a subject is in exactly one stay.
-pub proof fn is_in_one_stay<State: Key + Copy + Owned>(timeline: Timeline<State>, at: Moment) {
-  spec is_known = timeline.started() <= at <= timeline.closing
-
-  claim timeline.stays.count(stay => stay.covers(at)) == if is_known { 1 } else { 0 }
-
-  prove every i in 0..timeline.stays.size {
-    timeline.stays[..i].count(stay => stay.covers(at))
-      == if timeline.started() <= at < timeline.stays[i].since { 1 } else { 0 }
-  }
 }

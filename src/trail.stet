@@ -193,26 +193,3 @@ fn Trail.settle(edit self) {
 fn Trail.list(edit self, change: Size, take reason: Reason<State>) {
   @anomalies.push(Anomaly { change, reason })
 }
-
-spec fn Trail.is_in_order(self) -> Bool {
-  is_trail(@moves) and every move in @moves { @latest is some(latest) and move.at < latest.at }
-}
-
-spec fn Trail.started(self) -> Moment? { (@moves.first() else @latest)?.at }
-
-spec fn Trail.accounts_for(self, change: Int) -> Bool {
-  is_listed(@anomalies, change)
-    or (@latest is some(latest) and latest.change == change)
-    or any move in @moves { move.change == change }
-}
-
-spec fn is_listed<State: Key + Copy + Owned>(anomalies: [Anomaly<State>], change: Int) -> Bool {
-  any anomaly in anomalies { anomaly.change == change }
-}
-
-spec fn Move.is_in<State: Key + Copy + Owned, Subject: Key + Copy + Owned>(
-  self,
-  changes: [Change<Subject, State>],
-) -> Bool {
-  changes.get(@change) is some(change) and change.at == @at and change.state == @state
-}
