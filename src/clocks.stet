@@ -115,15 +115,7 @@ pub fn History.read_clocks(self, clock: StateClock<State>) -> Map<Subject, Readi
     result.get(subject) is some(reading) and clock.is_right(reading, timeline, :all_time)
   }
 
-  states = Set.of(clock.runs_in)
-  var readings = Map<Subject, Reading>()
-  for subject, timeline in @timelines {
-    invariant readings.keys() == @timelines.keys()[..@timelines.size - _rest.size()]
-
-    readings[subject] = timeline.run_clock(clock, :all_time, state => states.has(state))
-  }
-
-  readings
+  @read_clocks_by(clock, :all_time, reading => reading)
 }
 
 // The same, for a clock that counts only working time.
@@ -138,14 +130,23 @@ pub fn History.read_working_clocks(
     result.get(subject) is some(reading) and clock.is_right_with_due(reading, timeline, calendar)
   }
 
-  states = Set.of(clock.runs_in)
-  var readings = Map<Subject, WorkingReading>()
-  for subject, timeline in @timelines {
-    invariant readings.keys() == @timelines.keys()[..@timelines.size - _rest.size()]
+  @read_clocks_by(clock, :working_time(calendar), reading => reading.with_due(@closing, calendar))
+}
 
-    reading = timeline.run_clock(clock, :working_time(calendar), state => states.has(state))
-    readings[subject] = reading.with_due(@closing, calendar)
+// Each reading goes through `finish` as it's made, so that adding due moments takes no second Map.
+fn History.read_clocks_by<Subject: Key + Copy + Owned, State: Key + Copy + Owned, Answer: Owned>(
+  self,
+  clock: StateClock<State>,
+  measure: Measure,
+  finish: pure fn(Reading) -> Answer,
+) -> Map<Subject, Answer> {
+  states = Set.of(clock.runs_in)
+  var answers = Map<Subject, Answer>()
+  for subject, timeline in @timelines {
+    invariant answers.keys() == @timelines.keys()[..@timelines.size - _rest.size()]
+
+    answers[subject] = finish(timeline.run_clock(clock, measure, state => states.has(state)))
   }
 
-  readings
+  answers
 }
