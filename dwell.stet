@@ -31,4 +31,7 @@ part src/weekly, proofs/weekly
 part src/calendar, rules/calendar, promises/calendar, proofs/calendar
 part src/measure, rules/measure, proofs/measure
 
+// How large times can get.
+part src/bounds
+
 must only panic explicitly

@@ -3,11 +3,14 @@
 
 part of dwell
 
+// `local_micros`, for a number of any size.
+spec fn to_local(at: Int, offset: OffsetSeconds) -> Int { at + offset * second_micros }
+
 spec fn Pace.covers(self, at: Int, weekly: Weekly) -> Bool {
   match self {
     :idle => false
     :busy => true
-    :weekly(offset) => weekly.covers(at + offset * 1_000_000)
+    :weekly(offset) => weekly.covers(to_local(at, offset))
   }
 }
 
@@ -16,7 +19,7 @@ spec fn Pace.count(self, at: Int, weekly: Weekly) -> Int {
   match self {
     :idle => 0
     :busy => at
-    :weekly(offset) => weekly.count(at + offset * 1_000_000)
+    :weekly(offset) => weekly.count(to_local(at, offset))
   }
 }
 
@@ -28,7 +31,7 @@ proof fn pace_rises(pace: Pace, weekly: Weekly, from: Int, to: Int) {
   claim pace.count(from + 1, weekly) == pace.count(from, weekly) + Int(pace.covers(from, weekly))
 
   if pace is :weekly(offset) {
-    weekly_rises(weekly, from + offset * 1_000_000, to + offset * 1_000_000)
+    weekly_rises(weekly, to_local(from, offset), to_local(to, offset))
   }
 }
 

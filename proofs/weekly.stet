@@ -79,16 +79,16 @@ proof fn finds_moment(weekly: Weekly, worked: Int, minute: Int) {
   spec found = minutes.floor_div(total) * week_minutes + minute
   spec local = found * minute_micros + worked.floor_mod(minute_micros)
 
-  require weekly.count(-(1 << 60)) <= worked < weekly.count(1 << 60)
+  require weekly.count(-max_local_micros) <= worked < weekly.count(max_local_micros)
   require 0 <= minute < week_minutes
   require weekly.worked[minute] <= minutes.floor_mod(total) < weekly.worked[minute + 1]
 
   claim weekly.covers(local) and weekly.count(local) == worked
-  claim -(1 << 60) <= local < 1 << 60
+  claim -max_local_micros <= local < max_local_micros
 
   prove local.floor_div(minute_micros) == found
   prove found.floor_div(week_minutes) == minutes.floor_div(total)
     and found.floor_mod(week_minutes) == minute
   weekly_step(weekly, local)
-  weekly_rises(weekly, local + 1, -(1 << 60))
+  weekly_rises(weekly, local + 1, -max_local_micros)
 }

@@ -1,5 +1,6 @@
 // What README.md says of a calendar, for Calendar.new's claims to use. This calls none of the
-// package's code.
+// package's code, and writes out the microseconds in a second, a minute and a day, so that a slip
+// in the code's constants can't change the rule too.
 
 part of dwell
 

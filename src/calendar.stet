@@ -6,11 +6,6 @@ part of dwell
 const first_day = -719_528
 const last_day = 2_932_896
 
-const first_moment = Moment.epoch() - (1 << 59) * 1us
-
-// A local time that no clock gets to.
-const end_of_time = 1 << 60
-
 // Working hours in a time zone. Making one goes through every clock change up to the year 9999,
 // which takes about 5 ms and 0.6 MB with summer time, so keep it and share it. A question then
 // costs the same however long a time it covers.
@@ -74,7 +69,7 @@ pub fn Calendar.new(zone: Zone, week: Week, special_dates: [SpecialDate] = []) -
 
     // A stretch ends when the pace or the zone's offset changes.
     clock_change = zone.next_change(since)?.micros() else end_of_time
-    end = Moment.checked_from_micros(min(local_end - offset * 1_000_000, clock_change)) else break
+    end = Moment.checked_from_micros(min(utc_micros(local_end, offset), clock_change)) else break
     proof pace_rises(pace, weekly, since.micros(), end.micros())
     worked += pace.worked_by(end, weekly) - pace.worked_by(since, weekly)
     since = end
@@ -89,9 +84,13 @@ pub fn Calendar.new(zone: Zone, week: Week, special_dates: [SpecialDate] = []) -
   calendar
 }
 
+// What a clock at this offset shows at a moment.
 fn local_micros(at: Moment, offset: OffsetSeconds) -> LocalMicros {
-  at.micros() + offset * 1_000_000
+  at.micros() + offset * second_micros
 }
+
+// When a clock at this offset shows a local time. That may be outside a Moment's range.
+fn utc_micros(local: LocalMicros, offset: OffsetSeconds) -> Int { local - offset * second_micros }
 
 // The pace at a local time, and the local time up to which it holds if the clocks don't change.
 fn pace_at(
@@ -141,7 +140,7 @@ fn next_edge(spans: [Span], time_of_day: Duration) -> Duration {
 
 // A count of working microseconds at this pace. Only the difference between two means anything.
 fn Pace.worked_by(self, at: Moment, weekly: Weekly) -> Int {
-  claim result == @count(at.micros(), weekly) and -(1 << 61) <= result <= 1 << 61
+  claim result == @count(at.micros(), weekly) and -max_worked_micros <= result <= max_worked_micros
 
   match self {
     :idle => 0
@@ -160,7 +159,7 @@ pub fn Calendar.working_time(self, from: Moment, to: Moment) -> Duration {
 
 // The working microseconds before a moment.
 fn Calendar.worked_by(self, at: Moment) -> Int {
-  claim result == @count(at.micros()) and 0 <= result <= 1 << 60
+  claim result == @count(at.micros()) and 0 <= result <= max_elapsed_micros
 
   i = @stretches.partition_point(stretch => stretch.since <= at) - 1
   stretch = @stretches[i]
@@ -185,9 +184,9 @@ fn Calendar.deadline(self, from: Moment, left: Duration) -> Moment? {
 
 // The working moment that has this many working microseconds before it, if there is one.
 fn Calendar.moment_of(self, worked: Int) -> Moment? {
-  proved require 0 <= worked <= 1 << 61
+  proved require 0 <= worked <= max_worked_micros
   claim if result is some(at) {
-    @is_working(at) and @count(at.micros()) == worked and at.micros() < 1 << 59
+    @is_working(at) and @count(at.micros()) == worked and at.micros() < max_moment_micros
   } else {
     every at: Moment { @count(at.micros() + 1) <= worked }
   }
@@ -207,9 +206,9 @@ fn Calendar.moment_of(self, worked: Int) -> Moment? {
     :idle => return none
     :busy => count
     :weekly(offset) => {
-      proof weekly_rises(@weekly, -(1 << 60), local_micros(stretch.since, offset))
-      proof weekly_rises(@weekly, local_micros(@stretches[i + 1].since, offset), 1 << 60)
-      @weekly.moment_of(count) - offset * 1_000_000
+      proof weekly_rises(@weekly, -max_local_micros, local_micros(stretch.since, offset))
+      proof weekly_rises(@weekly, local_micros(@stretches[i + 1].since, offset), max_local_micros)
+      utc_micros(@weekly.moment_of(count), offset)
     }
   }
 

@@ -81,6 +81,8 @@ pub fn History.new(
     if change.at <= closing { history.timelines.keys().has(change.subject) }
   }
 
+  // This sort has to be stable. A change that's listed twice has its contradiction or missing start
+  // first, which is the order that they were found in. No claim says so, and only tests check it.
   history.anomalies.sort_by_int(anomaly => anomaly.change)
   history
 }

@@ -2,9 +2,6 @@
 
 part of dwell
 
-// The time from the first Moment to the last.
-const longest_stay_micros = 1 << 60
-
 // A number of stays, and the time spent in them.
 pub type Tally {
   pub readonly stays: Size = 0,
@@ -12,11 +9,11 @@ pub type Tally {
   // two weeks after they're delivered.
   pub readonly micros: i128 = 0,
 }
-  claim 0 <= @micros <= @stays * longest_stay_micros
+  claim 0 <= @micros <= @stays * max_elapsed_micros
 
 // The time in all, or none if it's too long for a Duration.
 pub fn Tally.time(self) -> Duration? {
-  claim if result is some(time) { time.micros() == @micros } else { @micros > 1 << 60 }
+  claim if result is some(time) { time.micros() == @micros } else { @micros > max_duration_micros }
 
   Duration.checked_from_micros(try Int.of(@micros))
 }

@@ -8,6 +8,7 @@ test "hours keep their fraction" {
 }
 
 test "a total has a time up to the longest Duration" {
-  expect Tally { stays: 2, micros: 1 << 60 }.time()?.micros() == 1 << 60
-  expect Tally { stays: 2, micros: (1 << 60) + 1 }.time() is none
+  longest = 1 << 60
+  expect Tally { stays: 2, micros: longest }.time()?.micros() == longest
+  expect Tally { stays: 2, micros: longest + 1 }.time() is none
 }

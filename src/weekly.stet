@@ -2,14 +2,14 @@
 
 part of dwell
 
-const minute_micros = 60_000_000
+const second_micros = 1_000_000
+const minute_micros = 60 * second_micros
 const day_minutes = 24 * 60
 const day_micros = day_minutes * minute_micros
 const week_minutes = 7 * day_minutes
 
-// What a zone's clock shows, in microseconds from 00:00 on 1 January 1970. This has room for any
-// Moment at any offset.
-type LocalMicros = Int where -(1 << 60) <= it <= 1 << 60
+// What a zone's clock shows, in microseconds from 00:00 on 1 January 1970.
+type LocalMicros = Int where -max_local_micros <= it <= max_local_micros
 
 // `worked` has the number of working minutes before each minute of the week, and then the week's
 // total. These weeks start on Thursday, as 1970 did.
@@ -50,7 +50,7 @@ fn weekday_of(day: Int) -> Weekday { Weekday.all[(day.floor_mod(7) + Int(Weekday
 // The working microseconds from 1970 to a local time, which are negative for an earlier one.
 fn Weekly.worked_by(self, local: LocalMicros) -> Int {
   claim result == @count(local)
-  claim -(1 << 61) <= result <= 1 << 61
+  claim -max_worked_micros <= result <= max_worked_micros
 
   minutes = local.floor_div(minute_micros)
   minute = minutes.floor_mod(week_minutes)
@@ -61,7 +61,7 @@ fn Weekly.worked_by(self, local: LocalMicros) -> Int {
 
 // The working microsecond at which `worked_by` gives this count.
 fn Weekly.moment_of(self, worked: Int) -> LocalMicros {
-  proved require @count(-(1 << 60)) <= worked < @count(1 << 60)
+  proved require @count(-max_local_micros) <= worked < @count(max_local_micros)
   claim @covers(result) and @count(result) == worked
 
   minutes = worked.floor_div(minute_micros)

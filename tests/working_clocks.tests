@@ -94,7 +94,9 @@ test "a clock from the year 1 is due unless the working time ends first" {
   history = ticket([(utc("0001-01-01 00:00"), "open")], closing: utc("2027-01-04 00:00"))
   expect reading(history, 4_228_481h, calendar) == running(4_228_480h, 1h, utc("2027-01-04 10:00"))
   expect reading(history, 30_000_000h, calendar) == running(4_228_480h, 25_771_520h, none)
-  expect reading(history, (1 << 60) * 1us, calendar).due is none
+
+  longest_duration = (1 << 60) * 1us
+  expect reading(history, longest_duration, calendar).due is none
 }
 
 test "a clock can be due at the last working moment, but not after it" {
