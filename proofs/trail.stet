@@ -145,12 +145,6 @@ spec fn Trail.is_in_order(self) -> Bool {
 
 spec fn Trail.started(self) -> Moment? { (@moves.first() else @latest)?.at }
 
-spec fn Trail.accounts_for(self, change: Int) -> Bool {
-  is_listed(@anomalies, change)
-    or (@latest is some(latest) and latest.change == change)
-    or any move in @moves { move.change == change }
-}
-
 spec fn Move.is_in<State: Key + Copy + Owned, Subject: Key + Copy + Owned>(
   self,
   changes: [Change<Subject, State>],

@@ -109,7 +109,6 @@ fn Timeline.run_clock(
 
 // Reads the clock of every subject that had started by the closing time.
 pub fn History.read_clocks(self, clock: StateClock<State>) -> Map<Subject, Reading> {
-  claim every subject, _ in result { @timelines.has(subject) }
   claim result.keys() == @timelines.keys()
   claim every subject, timeline in @timelines {
     result.get(subject) is some(reading) and clock.is_right(reading, timeline, :all_time)
@@ -124,7 +123,6 @@ pub fn History.read_working_clocks(
   clock: StateClock<State>,
   calendar: Calendar,
 ) -> Map<Subject, WorkingReading> {
-  claim every subject, _ in result { @timelines.has(subject) }
   claim result.keys() == @timelines.keys()
   claim every subject, timeline in @timelines {
     result.get(subject) is some(reading) and clock.is_right_with_due(reading, timeline, calendar)

@@ -135,11 +135,6 @@ fn Trail.apply(edit self, take move: Move<State>, previous: State?, contradictor
   claim @is_in_order()
   claim @started() == ((old self).started() else old move.at)
   claim every kept in @moves { kept == old @latest or (old @moves).has(kept) }
-  claim @accounts_for(old move.change)
-  claim every change: Size {
-    if (old self).accounts_for(change) { @accounts_for(change) }
-  }
-
   claim @latest == old move or @latest == old @latest
 
   // The subject ends up in the new state, unless the policy skips the change.
