@@ -1,9 +1,14 @@
-import ./helpers { history_of, hour }
+import ./helpers { change, history_of, hour }
 
 fn tickets() -> History<Text, Text> {
   history_of(
-    [("a", 0, "open"), ("a", 2, "held"), ("a", 5, "working"), ("b", 8, "held")],
-    closing: 9,
+    [
+      change("a", hour(0), "open"),
+      change("a", hour(2), "held"),
+      change("a", hour(5), "working"),
+      change("b", hour(8), "held"),
+    ],
+    closing: hour(9),
   )
 }
 
@@ -40,15 +45,18 @@ test "a limit of zero is reached when the clock first runs" {
 }
 
 test "a limit of zero is reached by a stay that begins at the closing time" {
-  timeline = history_of([("a", 0, "open"), ("a", 9, "held")], closing: 9).timelines["a"]
+  timeline = history_of(
+    [change("a", hour(0), "open"), change("a", hour(9), "held")],
+    closing: hour(9),
+  ).timelines["a"]
   expect timeline.read_clock(StateClock { runs_in: ["held"], limit: 0s })
     == Reading { elapsed: 0s, status: :reached(hour(9)) }
 }
 
 test "a timeline's clock is read the same way with few stays or many" {
   count = each(few_stays, few_stays + 2)
-  rows = List.filled_by(count, i => ("a", i, if i % 2 == 0 { "open" } else { "held" }))
-  timeline = history_of(rows, closing: count).timelines["a"]
+  rows = List.filled_by(count, i => change("a", hour(i), if i % 2 == 0 { "open" } else { "held" }))
+  timeline = history_of(rows, closing: hour(count)).timelines["a"]
   expect timeline.read_clock(StateClock { runs_in: ["open"], limit: 3h })
     == Reading { elapsed: count / 2 * 1h, status: :reached(hour(5)) }
 }

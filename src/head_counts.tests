@@ -1,7 +1,15 @@
-import ./helpers { history_of, hour }
+import ./helpers { change, history_of, hour }
 
 fn two_parcels() -> History<Text, Text> {
-  history_of([("a", 1, "depot"), ("b", 2, "depot"), ("a", 3, "van"), ("a", 9, "home")], closing: 9)
+  history_of(
+    [
+      change("a", hour(1), "depot"),
+      change("b", hour(2), "depot"),
+      change("a", hour(3), "van"),
+      change("a", hour(9), "home"),
+    ],
+    closing: hour(9),
+  )
 }
 
 test "moments are answered in the order given, with every state in each" {
@@ -26,5 +34,5 @@ test "a moment after the closing time is refused" {
 
 test "there may be no moments, or no subjects" {
   expect two_parcels().head_counts([]).is_empty()
-  expect history_of([], closing: 9).head_counts([hour(1)])[0].by_state.is_empty()
+  expect history_of<Text, Text>([], closing: hour(9)).head_counts([hour(1)])[0].by_state.is_empty()
 }

@@ -1,3 +1,5 @@
+// What the tests in src/ and tests/ share.
+
 import time { Date }
 import tzdata
 import zone { Zone }
@@ -7,44 +9,27 @@ import ../dwell {
 
 pub fn hour(n: Int) -> Moment { Moment.epoch() + n * 1h }
 
-// Builds a history from (subject, hour, state) rows.
-pub fn history_of(rows: [(Str, Int, Str)], closing: Int) -> History<Text, Text> {
-  changes = rows.map(((subject, at, state)) => Change<Text, Text> { subject, at: hour(at), state })
-  History.new(changes, hour(closing), Policy {
-    simultaneous: :in_list_order,
-    contradictory: :apply,
-  })
+pub fn change(subject: Str, at: Moment, state: Str, previous: Str? = none) -> Change<Text, Text> {
+  Change { subject, at, state, previous }
 }
 
-// Builds the history of one subject, "ticket", from (moment, state) rows.
-pub fn ticket(rows: [(Moment, Str)], closing: Moment) -> History<Text, Text> {
-  changes = rows.map(((at, state)) => Change<Text, Text> { subject: "ticket", at, state })
-  History.new(changes, closing, Policy { simultaneous: :in_list_order, contradictory: :apply })
-}
-
-// Builds the history of one subject, "ticket", from (hour, previous, state) rows, up to 18:00.
-pub fn day_of(
-  rows: [(Int, Str?, Str)],
-  simultaneous: Simultaneous<Text> = :in_list_order,
+// `History.new`, with the policy that most tests use as its default.
+pub fn history_of<Subject: Key + Copy + Owned, State: Key + Copy + Owned>(
+  changes: [Change<Subject, State>],
+  closing: Moment,
+  simultaneous: Simultaneous<State> = :in_list_order,
   contradictory: Contradictory = :apply,
-) -> History<Text, Text> {
-  changes = rows.map(((at, previous, state)) => Change<Text, Text> {
-    subject: "ticket",
-    at: hour(at),
-    state,
-    previous,
-  })
-
-  History.new(changes, hour(18), Policy { simultaneous, contradictory })
+) -> History<Subject, State> {
+  History.new(changes, closing, Policy { simultaneous, contradictory })
 }
 
 // Open from Friday afternoon, waiting from Saturday, and open again from Sunday to Monday morning.
 pub fn weekend_ticket() -> History<Text, Text> {
-  ticket(
+  history_of(
     [
-      (london("2027-01-08 16:00"), "open"),
-      (london("2027-01-09 10:00"), "waiting"),
-      (london("2027-01-10 12:00"), "open"),
+      change("ticket", london("2027-01-08 16:00"), "open"),
+      change("ticket", london("2027-01-09 10:00"), "waiting"),
+      change("ticket", london("2027-01-10 12:00"), "open"),
     ],
     closing: london("2027-01-11 11:00"),
   )

@@ -1,12 +1,15 @@
-import ./helpers { history_of, hour }
+import ./helpers { change, history_of, hour }
 
 test "no changes make an empty history" {
-  history = history_of([], closing: 9)
+  history = history_of<Text, Text>([], closing: hour(9))
   expect history.timelines.is_empty() and history.anomalies.is_empty()
 }
 
 test "changes are sorted out by subject and by time" {
-  history = history_of([("a", 5, "done"), ("b", 5, "open"), ("a", 1, "open")], closing: 9)
+  history = history_of(
+    [change("a", hour(5), "done"), change("b", hour(5), "open"), change("a", hour(1), "open")],
+    closing: hour(9),
+  )
   expect history.timelines.keys() == ["a", "b"] and history.anomalies.is_empty()
   expect history.timelines["a"].stays == [
     Stay { state: "open", since: hour(1), end: :finished(hour(5)), visit: 1, change: 2 },
@@ -19,8 +22,14 @@ test "changes are sorted out by subject and by time" {
 
 test "subjects come as the list first names them, and states as their stays first have them" {
   history = history_of(
-    [("c", 10, "open"), ("b", 10, "lost"), ("a", 1, "open"), ("b", 5, "done"), ("b", 4, "held")],
-    closing: 9,
+    [
+      change("c", hour(10), "open"),
+      change("b", hour(10), "lost"),
+      change("a", hour(1), "open"),
+      change("b", hour(5), "done"),
+      change("b", hour(4), "held"),
+    ],
+    closing: hour(9),
   )
 
   expect history.timelines.keys() == ["b", "a"]
@@ -30,7 +39,14 @@ test "subjects come as the list first names them, and states as their stays firs
 }
 
 test "a change after the closing time finishes no stay and starts no subject" {
-  history = history_of([("a", 1, "open"), ("a", 10, "done"), ("b", 9_000_000, "open")], closing: 9)
+  history = history_of(
+    [
+      change("a", hour(1), "open"),
+      change("a", hour(10), "done"),
+      change("b", hour(9_000_000), "open"),
+    ],
+    closing: hour(9),
+  )
   expect history.timelines.keys() == ["a"]
   expect history.timelines["a"].stays.map(stay => stay.end) == [:in_progress(hour(9))]
   expect history.anomalies == [
@@ -40,13 +56,17 @@ test "a change after the closing time finishes no stay and starts no subject" {
 }
 
 test "a change at the closing time starts a stay that has had no time yet" {
-  history = history_of([("a", 1, "open"), ("a", 9, "done")], closing: 9)
+  history =
+    history_of([change("a", hour(1), "open"), change("a", hour(9), "done")], closing: hour(9))
   stays = history.timelines["a"].stays
   expect stays.map(stay => (stay.elapsed(), stay.is_finished())) == [(8h, true), (0s, false)]
 }
 
 test "a state that lasted no time doesn't make a later visit a return" {
-  history = history_of([("a", 1, "held"), ("a", 1, "open"), ("a", 2, "held")], closing: 9)
+  history = history_of(
+    [change("a", hour(1), "held"), change("a", hour(1), "open"), change("a", hour(2), "held")],
+    closing: hour(9),
+  )
   expect history.timelines["a"].started() == hour(1)
   expect not history.timelines["a"].current().is_return()
   expect history.anomalies == [Anomaly { change: 0, reason: :superseded_by(1) }]
@@ -55,7 +75,6 @@ test "a state that lasted no time doesn't make a later visit a return" {
 test "a stay from the first moment to the last is measured exactly" {
   first = try Moment.checked_from_micros(-(1 << 59))
   last = try Moment.checked_from_micros(1 << 59)
-  policy = Policy<Int> { simultaneous: :in_list_order, contradictory: :apply }
-  history = History.new([Change { subject: 1, at: first, state: 0 }], last, policy)
+  history = history_of([Change { subject: 1, at: first, state: 0 }], closing: last)
   expect history.timelines[1].current().elapsed().micros() == 1 << 60
 }

@@ -1,10 +1,15 @@
-import ./helpers { history_of, hour, london, office, ticket }
+import ./helpers { change, history_of, hour, london, office }
 
-fn ticket_a() -> List<(Str, Int, Str)> {
-  [("A", 9, "open"), ("A", 11, "waiting"), ("A", 14, "open"), ("A", 16, "closed")]
+fn ticket_a() -> List<Change<Text, Text>> {
+  [
+    change("A", hour(9), "open"),
+    change("A", hour(11), "waiting"),
+    change("A", hour(14), "open"),
+    change("A", hour(16), "closed"),
+  ]
 }
 
-fn day_of_a() -> History<Text, Text> { history_of(ticket_a(), closing: 18) }
+fn day_of_a() -> History<Text, Text> { history_of(ticket_a(), closing: hour(18)) }
 
 // A line for each tally that isn't empty.
 fn lines(by_state: Map<Text, Totals>) -> List<Text> {
@@ -41,7 +46,10 @@ test "a return is still a return when the first visit was before the period" {
 }
 
 test "a period may begin before anyone had started, for all subjects or one" {
-  history = history_of(ticket_a() + [("B", 8, "open"), ("B", 14, "closed")], closing: 18)
+  history = history_of(
+    ticket_a() + [change("B", hour(8), "open"), change("B", hour(14), "closed")],
+    closing: hour(18),
+  )
   expect lines(history.totals_between(hour(6), hour(14)))
     == ["open, first: 2 finished, 8 h", "waiting, first: 1 finished, 3 h"]
 
@@ -82,17 +90,17 @@ test "a stay that outlasts the period is in progress there" {
 }
 
 test "a stay that begins at the closing time is in no period" {
-  history = history_of(ticket_a(), closing: 16)
+  history = history_of(ticket_a(), closing: hour(16))
   expect history.totals_between(hour(0), hour(16))["closed"] == Totals {}
   expect history.totals()["closed"].all().stays == 1
 }
 
 fn turn_of_the_month() -> History<Text, Text> {
-  ticket(
+  history_of(
     [
-      (london("2027-01-29 15:00"), "open"),
-      (london("2027-02-01 08:00"), "waiting"),
-      (london("2027-02-01 11:00"), "closed"),
+      change("ticket", london("2027-01-29 15:00"), "open"),
+      change("ticket", london("2027-02-01 08:00"), "waiting"),
+      change("ticket", london("2027-02-01 11:00"), "closed"),
     ],
     closing: london("2027-02-01 12:00"),
   )

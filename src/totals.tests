@@ -1,16 +1,16 @@
-import ./helpers { history_of, office, office_week, ticket, utc, weekend_ticket }
+import ./helpers { change, history_of, hour, office, office_week, utc, weekend_ticket }
 
 fn two_tickets() -> History<Text, Text> {
   history_of(
     [
-      ("a", 0, "open"),
-      ("a", 1, "held"),
-      ("a", 2, "open"),
-      ("a", 4, "held"),
-      ("a", 5, "open"),
-      ("b", 1, "open"),
+      change("a", hour(0), "open"),
+      change("a", hour(1), "held"),
+      change("a", hour(2), "open"),
+      change("a", hour(4), "held"),
+      change("a", hour(5), "open"),
+      change("b", hour(1), "open"),
     ],
-    closing: 9,
+    closing: hour(9),
   )
 }
 
@@ -40,8 +40,8 @@ test "a tally has a mean only if it has stays" {
 test "a total that's too long for a Duration, or even an Int, is still exact" {
   subjects = each(5, 100)
   hours = 87_600_000  // About 10,000 years.
-  names = List.filled_by(subjects, i => "{i}")
-  all = history_of(names.map(name => (name[..], 0, "open")), closing: hours).totals()["open"].all()
+  changes = List.filled_by(subjects, i => change("{i}", hour(0), "open"))
+  all = history_of(changes, closing: hour(hours)).totals()["open"].all()
   expect all.micros == i128(subjects) * hours * 3_600_000_000
   expect all.time() is none
   expect all.hours() == F64(subjects * hours)
@@ -64,7 +64,10 @@ test "working totals leave out nights and weekends, but no stay" {
 }
 
 test "a stay from the year 1 has its working time" {
-  history = ticket([(utc("0001-01-01 00:00"), "open")], closing: utc("2027-01-04 00:00"))
+  history = history_of(
+    [change("ticket", utc("0001-01-01 00:00"), "open")],
+    closing: utc("2027-01-04 00:00"),
+  )
   calendar = Calendar.new(Zone.new_utc(), office_week())
   expect history.timelines["ticket"].current().working_time(calendar) == 4_228_480h
 }

@@ -1,11 +1,9 @@
 // Checks that the work doesn't grow much faster than the input.
 
-import dwell {
-  Calendar, Change, Contradictory, History, Policy, Simultaneous, SpecialDate, StateClock,
-}
+import dwell { Calendar, Change, Contradictory, Simultaneous, SpecialDate, StateClock }
 import time
 import zone { Offset, Zone }
-import ../src/helpers { hour, office, office_week, span }
+import ../src/helpers { history_of, hour, office, office_week, span }
 
 // Work that grows with the square of this runs past a test's limit on steps, so don't lift that
 // limit with `set_time_limit`.
@@ -19,14 +17,12 @@ fn parcel_scans() -> List<Change<Int, Text>> {
 }
 
 test "a policy can put many states in order" {
-  policy = Policy<Text> { simultaneous: :in_state_order(every_depot()), contradictory: :apply }
-  history = History.new(parcel_scans(), hour(20), policy)
+  history = history_of(parcel_scans(), hour(20), :in_state_order(every_depot()))
   expect history.timelines.size == size / 20 and history.anomalies.is_empty()
 }
 
 test "a clock can run in many states" {
-  policy = Policy<Text> { simultaneous: :in_list_order, contradictory: :apply }
-  history = History.new(parcel_scans(), hour(20), policy)
+  history = history_of(parcel_scans(), hour(20))
   readings = history.read_clocks(StateClock { runs_in: every_depot(), limit: 4h })
   expect readings.count((_, reading) => reading.elapsed == 20h) == size / 20
 
@@ -56,7 +52,7 @@ fn use_every_call(count: Int, subjects: Int, states: Int, moments: Int) {
   ]
   for simultaneous in orders {
     for contradictory in Contradictory.all {
-      history = History.new(changes, hour(count), Policy { simultaneous, contradictory })
+      history = history_of(changes, hour(count), simultaneous, contradictory)
 
       // A head count has every state, so this keeps the answer to the size of the input.
       _ = history.head_counts(List.filled_by(count / states, hour))

@@ -1,18 +1,20 @@
 // Logs that begin after their subjects did.
 
-import dwell { Anomaly, Change, History, Policy, StateClock }
-import ../src/helpers { day_of, hour }
+import dwell { Anomaly, Change, StateClock }
+import ../src/helpers { change, history_of, hour }
 
-const late_export: List<(Int, Str?, Str)> = [
-  (12, "open", "held"),
-  (14, "held", "open"),
-  (16, "open", "done"),
-]
+fn late_export() -> List<Change<Text, Text>> {
+  [
+    change("ticket", hour(12), "held", previous: "open"),
+    change("ticket", hour(14), "open", previous: "held"),
+    change("ticket", hour(16), "done", previous: "open"),
+  ]
+}
 
 fn four_hours_open() -> StateClock<Text> { StateClock { runs_in: ["open"], limit: 4h } }
 
 test "a lost start is listed, and no stay is made up for it" {
-  history = day_of(late_export, contradictory: each(:apply, :skip))
+  history = history_of(late_export(), hour(18), contradictory: each(:apply, :skip))
   expect history.anomalies == [Anomaly { change: 0, reason: :start_missing("open") }]
 
   timeline = history.timelines["ticket"]
@@ -24,7 +26,7 @@ test "a lost start is listed, and no stay is made up for it" {
 
 test "the first change is the oldest, and may come from the state that it enters" {
   previous: Str? = each(none, "open")
-  history = day_of(late_export + [(9, previous, "open")])
+  history = history_of(late_export() + [change("ticket", hour(9), "open", previous)], hour(18))
   if previous is none {
     expect history.anomalies.is_empty()
   } else {
@@ -38,10 +40,13 @@ test "the first change is the oldest, and may come from the state that it enters
 }
 
 test "a first change that's superseded is listed twice, with its lost start first" {
-  rows: List<(Int, Str?, Str)> = [(12, "open", "held"), (12, "held", "done")]
+  log = [
+    change("ticket", hour(12), "held", previous: "open"),
+    change("ticket", hour(12), "done", previous: "held"),
+  ]
   for (history, first, second) in [
-    (day_of(rows), Size(0), Size(1)),
-    (day_of(rows.reversed(), :in_reverse_list_order), Size(1), Size(0)),
+    (history_of(log, hour(18)), Size(0), Size(1)),
+    (history_of(log.reversed(), hour(18), :in_reverse_list_order), Size(1), Size(0)),
   ] {
     expect history.anomalies == [
       Anomaly { change: first, reason: :start_missing("open") },
@@ -54,15 +59,14 @@ test "a first change that's superseded is listed twice, with its lost start firs
 }
 
 test "a duplicate, or a change after the closing time, is only that" {
-  changes: List<Change<Text, Text>> = [
-    Change { subject: "A", at: hour(12), state: "held", previous: "open" },
-    Change { subject: "A", at: hour(12), state: "held", previous: "open" },
-    Change { subject: "B", at: hour(19), state: "held", previous: "open" },
-    Change { subject: "C", at: hour(18), state: "done", previous: "held" },
+  log = [
+    change("A", hour(12), "held", previous: "open"),
+    change("A", hour(12), "held", previous: "open"),
+    change("B", hour(19), "held", previous: "open"),
+    change("C", hour(18), "done", previous: "held"),
   ]
 
-  policy = Policy<Text> { simultaneous: :in_list_order, contradictory: :apply }
-  history = History.new(changes, hour(18), policy)
+  history = history_of(log, hour(18))
   expect history.anomalies == [
     Anomaly { change: 0, reason: :start_missing("open") },
     Anomaly { change: 1, reason: :duplicate_of(0) },
@@ -75,5 +79,6 @@ test "a duplicate, or a change after the closing time, is only that" {
 }
 
 test "a lost start can't be seen if the first change names no earlier state" {
-  expect day_of([(12, none, "held"), (14, "held", "open")]).anomalies.is_empty()
+  log = [change("ticket", hour(12), "held"), change("ticket", hour(14), "open", previous: "held")]
+  expect history_of(log, hour(18)).anomalies.is_empty()
 }

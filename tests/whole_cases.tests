@@ -4,7 +4,7 @@
 import dwell {
   Anomaly, Calendar, History, SpecialDate, StateClock, Tally, Totals, Week, WorkingReading,
 }
-import ../src/helpers { date, day_of, hour, london, london_zone, office, span, ticket, utc }
+import ../src/helpers { change, date, history_of, hour, london, london_zone, office, span, utc }
 
 // Each stay's state, length and visit number.
 fn stays_in(history: History<Text, Text>) -> List<(Text, Duration, Int)> {
@@ -20,36 +20,40 @@ fn expect_only(totals: Totals, tally: Tally, time: Duration) {
 fn open_for(limit: Duration) -> StateClock<Text> { StateClock { runs_in: ["open"], limit } }
 
 test "after a lost change, skipping goes on until a change names no earlier state" {
-  log: List<(Int, Str?, Str)> = [
-    (9, none, "open"),
-    (11, "held", "done"),
-    (12, "done", "held"),
-    (14, none, "done"),
+  log = [
+    change("ticket", hour(9), "open"),
+    change("ticket", hour(11), "done", previous: "held"),
+    change("ticket", hour(12), "held", previous: "done"),
+    change("ticket", hour(14), "done"),
   ]
 
-  skipped = day_of(log, contradictory: :skip)
+  skipped = history_of(log, closing: hour(18), contradictory: :skip)
   expect skipped.anomalies == [
     Anomaly { change: 1, reason: :contradiction_skipped("open") },
     Anomaly { change: 2, reason: :contradiction_skipped("open") },
   ]
   expect stays_in(skipped) == [("open", 5h, 1), ("done", 4h, 1)]
 
-  applied = day_of(log)
+  applied = history_of(log, closing: hour(18))
   expect applied.anomalies == [Anomaly { change: 1, reason: :contradiction_applied("open") }]
   expect stays_in(applied) == [("open", 2h, 1), ("done", 1h, 1), ("held", 2h, 1), ("done", 4h, 2)]
 }
 
 test "a contradiction's second copy is a duplicate only if the first was applied" {
-  log: List<(Int, Str?, Str)> = [(9, none, "open"), (11, "held", "done"), (11, "held", "done")]
+  log = [
+    change("ticket", hour(9), "open"),
+    change("ticket", hour(11), "done", previous: "held"),
+    change("ticket", hour(11), "done", previous: "held"),
+  ]
 
-  skipped = day_of(log, contradictory: :skip)
+  skipped = history_of(log, closing: hour(18), contradictory: :skip)
   expect skipped.anomalies == [
     Anomaly { change: 1, reason: :contradiction_skipped("open") },
     Anomaly { change: 2, reason: :contradiction_skipped("open") },
   ]
   expect stays_in(skipped) == [("open", 9h, 1)]
 
-  applied = day_of(log)
+  applied = history_of(log, closing: hour(18))
   expect applied.anomalies == [
     Anomaly { change: 1, reason: :contradiction_applied("open") },
     Anomaly { change: 2, reason: :duplicate_of(1) },
@@ -58,7 +62,13 @@ test "a contradiction's second copy is a duplicate only if the first was applied
 }
 
 test "head counts and periods leave out the time before a lost start" {
-  history = day_of([(12, "open", "held"), (14, "held", "open"), (16, "open", "done")])
+  log = [
+    change("ticket", hour(12), "held", previous: "open"),
+    change("ticket", hour(14), "open", previous: "held"),
+    change("ticket", hour(16), "done", previous: "open"),
+  ]
+
+  history = history_of(log, closing: hour(18))
   counts = history.head_counts([hour(11), hour(12)])
   expect counts.all(count => count.by_state.keys() == ["held", "open", "done"])
   expect counts.map(count => count.by_state.values()) == [[0, 0, 0], [1, 0, 0]]
@@ -71,8 +81,8 @@ test "head counts and periods leave out the time before a lost start" {
 
 test "a working clock over 41 stays reads the same for one ticket as for all" {
   friday = london("2027-01-08 00:00")
-  log = List.filled_by(41, i => (friday + i * 1h, ["open"[..], "held"][i % 2]))
-  history = ticket(log, closing: london("2027-01-09 18:00"))
+  log = List.filled_by(41, i => change("ticket", friday + i * 1h, ["open", "held"][i % 2]))
+  history = history_of(log, closing: london("2027-01-09 18:00"))
   (limit, expected) = each(
     (3h, WorkingReading { elapsed: 4h, status: :reached(london("2027-01-08 15:00")), due: none }),
     (5h, WorkingReading { elapsed: 4h, status: :running(1h), due: london("2027-01-11 10:00") }),
@@ -85,7 +95,7 @@ test "a working clock over 41 stays reads the same for one ticket as for all" {
 test "a period can be split as the clocks go back" {
   calendar = Calendar.new(london_zone(), Week { sunday: [span(0h, 1h + 30m)] })
   opened = utc("2027-10-30 12:00")
-  history = ticket([(opened, "open")], closing: opened + 48h)
+  history = history_of([change("ticket", opened, "open")], closing: opened + 48h)
   (start, end, in_all, worked) = each(
     ("2027-10-30 23:00", "2027-11-01 00:00", 25h, 2h),
     ("2027-10-30 23:00", "2027-10-31 01:00", 2h, 1h + 30m),
@@ -112,7 +122,10 @@ test "a holiday stops a night shift's clock at midnight, unless the date keeps i
   }
 
   (friday, saturday) = (date("2026-12-25"), date("2026-12-26"))
-  history = ticket([(london("2026-12-24 22:00"), "open")], closing: london("2026-12-25 12:00"))
+  history = history_of(
+    [change("ticket", london("2026-12-24 22:00"), "open")],
+    closing: london("2026-12-25 12:00"),
+  )
 
   holiday = Calendar.new(london_zone(), week, [SpecialDate { date: friday, spans: [] }])
   expect history.read_working_clocks(open_for(8h), holiday)["ticket"]

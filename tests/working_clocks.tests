@@ -3,11 +3,11 @@
 import dwell { Calendar, History, Limit, SpecialDate, StateClock, Week, WorkingReading }
 import zone { Zone }
 import ../src/helpers {
-  date, london, london_zone, office, office_week, span, ticket, utc, weekend_ticket,
+  change, date, history_of, london, london_zone, office, office_week, span, utc, weekend_ticket,
 }
 
 fn open_from(since: Str, closing: Str) -> History<Text, Text> {
-  ticket([(london(since), "open")], london(closing))
+  history_of([change("ticket", london(since), "open")], london(closing))
 }
 
 fn reading(
@@ -39,8 +39,11 @@ test "a limit is reached at the end of Friday, and not at the start of Monday" {
 }
 
 test "a paused clock has no due moment" {
-  history = ticket(
-    [(london("2027-01-08 09:00"), "open"), (london("2027-01-08 18:00"), "waiting")],
+  history = history_of(
+    [
+      change("ticket", london("2027-01-08 09:00"), "open"),
+      change("ticket", london("2027-01-08 18:00"), "waiting"),
+    ],
     closing: london("2027-01-09 12:00"),
   )
 
@@ -81,8 +84,11 @@ test "a limit of zero is reached at the first working moment, which may be the c
 }
 
 test "a limit of zero isn't reached by a stay that ends as work starts" {
-  history = ticket(
-    [(london("2027-01-09 10:00"), "open"), (london("2027-01-11 09:00"), "waiting")],
+  history = history_of(
+    [
+      change("ticket", london("2027-01-09 10:00"), "open"),
+      change("ticket", london("2027-01-11 09:00"), "waiting"),
+    ],
     closing: london(each("2027-01-11 09:00", "2027-01-11 12:00")),
   )
 
@@ -91,7 +97,10 @@ test "a limit of zero isn't reached by a stay that ends as work starts" {
 
 test "a clock from the year 1 is due unless the working time ends first" {
   calendar = Calendar.new(Zone.new_utc(), office_week())
-  history = ticket([(utc("0001-01-01 00:00"), "open")], closing: utc("2027-01-04 00:00"))
+  history = history_of(
+    [change("ticket", utc("0001-01-01 00:00"), "open")],
+    closing: utc("2027-01-04 00:00"),
+  )
   expect reading(history, 4_228_481h, calendar) == running(4_228_480h, 1h, utc("2027-01-04 10:00"))
   expect reading(history, 30_000_000h, calendar) == running(4_228_480h, 25_771_520h, none)
 

@@ -1,9 +1,9 @@
 // Compares working time with the slow model in desks.tests.
 
-import dwell { Change, ClockStatus, History, Policy, Span, StateClock, Tally, Timeline, Totals }
+import dwell { Change, ClockStatus, Span, StateClock, Tally, Timeline, Totals }
 import tzdata
 import ./rows { State, Who }
-import ../src/helpers { span, utc }
+import ../src/helpers { history_of, span, utc }
 import ./desks { Desk, Hours, Tick, step, tick }
 
 test "working time matches the model" (desk: Desk, from: Tick) {
@@ -39,16 +39,14 @@ test "working time matches the model around real clock changes" {
 
 data Event { who: Who, at: Tick, state: State }
 
-fn build(events: [Event], closing: Moment) -> History<Who, State> {
-  changes =
-    events.map(event => Change { subject: event.who, at: tick(event.at), state: event.state })
-  History.new(changes, closing, Policy { simultaneous: :in_list_order, contradictory: :apply })
+fn changes_of(events: [Event]) -> List<Change<Who, State>> {
+  events.map(event => Change { subject: event.who, at: tick(event.at), state: event.state })
 }
 
 test "working totals match the model" (desk: Desk, events: [Event], closing: Tick) {
   hours = desk.hours()
   calendar = hours.calendar()
-  history = build(events, tick(closing))
+  history = history_of(changes_of(events), tick(closing))
   by_state = history.working_totals(calendar)
   expect by_state.keys() == history.totals().keys()
 
@@ -84,7 +82,7 @@ test "a period's working totals match the model, and add up" (
     [moments.0, moments.1, moments.2, moments.3].sorted().map(tick) else panic("there are four")
   hours = desk.hours()
   calendar = hours.calendar()
-  history = build(events, closing)
+  history = history_of(changes_of(events), closing)
   by_state = history.working_totals_between(start, end, calendar)
   plain = history.totals_between(start, end)
   expect by_state.keys() == history.totals().keys()
@@ -146,8 +144,8 @@ test "working clocks match the model, and their due moments come true" (
 ) {
   hours = desk.hours()
   calendar = hours.calendar()
-  known = events.filter(event => event.at <= closing)
-  history = build(known, tick(closing))
+  known = changes_of(events.filter(event => event.at <= closing))
+  history = history_of(known, tick(closing))
   for steps in [0, 1, 2, 5] {
     clock = StateClock { runs_in, limit: steps * step }
     readings = history.read_working_clocks(clock, calendar)
@@ -170,8 +168,9 @@ test "working clocks match the model, and their due moments come true" (
       expect (reading.due is not none) == (status is :running(_))
       due = reading.due else continue
       expect live(timeline, clock, hours, due).1 == due
-      expect build(known, due).read_working_clocks(clock, calendar)[who].status == :reached(due)
-      expect build(known, due - 1us).read_working_clocks(clock, calendar)[who].due == due
+      expect history_of(known, due).read_working_clocks(clock, calendar)[who].status
+        == :reached(due)
+      expect history_of(known, due - 1us).read_working_clocks(clock, calendar)[who].due == due
     }
   }
 }
