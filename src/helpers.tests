@@ -4,7 +4,8 @@ import time { Date }
 import tzdata
 import zone { Zone }
 import ../dwell {
-  Calendar, Change, Contradictory, History, Policy, Simultaneous, Span, SpecialDate, Week,
+  Calendar, Change, Contradictory, History, Policy, Simultaneous, Span, SpecialDate, Tally, Totals,
+  Week,
 }
 
 pub fn hour(n: Int) -> Moment { Moment.epoch() + n * 1h }
@@ -21,6 +22,29 @@ pub fn history_of<Subject: Key + Copy + Owned, State: Key + Copy + Owned>(
   contradictory: Contradictory = :apply,
 ) -> History<Subject, State> {
   History.new(changes, closing, Policy { simultaneous, contradictory })
+}
+
+pub data LabeledTally<State: Key + Copy + Owned> {
+  state: State,
+  is_return: Bool,
+  is_finished: Bool,
+  tally: Tally,
+}
+
+// Each state's four tallies, with first visits before returns, and finished stays first in each.
+pub fn tallies<State: Key + Copy + Owned>(
+  by_state: Map<State, Totals>,
+) -> List<LabeledTally<State>> {
+  var found = List<LabeledTally<State>>()
+  for state, totals in by_state {
+    for (is_return, visits) in [(false, totals.first_visits), (true, totals.returns)] {
+      for (is_finished, tally) in [(true, visits.finished), (false, visits.in_progress)] {
+        found.push(LabeledTally { state, is_return, is_finished, tally })
+      }
+    }
+  }
+
+  found
 }
 
 // Open from Friday afternoon, waiting from Saturday, and open again from Sunday to Monday morning.

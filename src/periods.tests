@@ -1,4 +1,4 @@
-import ./helpers { change, history_of, hour, london, office }
+import ./helpers { change, history_of, hour, london, office, tallies }
 
 fn ticket_a() -> List<Change<Text, Text>> {
   [
@@ -13,18 +13,11 @@ fn day_of_a() -> History<Text, Text> { history_of(ticket_a(), closing: hour(18))
 
 // A line for each tally that isn't empty.
 fn lines(by_state: Map<Text, Totals>) -> List<Text> {
-  var found = List<Text>()
-  for state, totals in by_state {
-    for (visit, visits) in [("first", totals.first_visits), ("return", totals.returns)] {
-      for (end, tally) in [("finished", visits.finished), ("in progress", visits.in_progress)] {
-        if tally != Tally {} {
-          found.push("{state}, {visit}: {tally.stays} {end}, {tally.hours()} h")
-        }
-      }
-    }
-  }
-
-  found
+  tallies(by_state).filter(found => found.tally != Tally {}).map(found => {
+    visit = if found.is_return { "return" } else { "first" }
+    end = if found.is_finished { "finished" } else { "in progress" }
+    "{found.state}, {visit}: {found.tally.stays} {end}, {found.tally.hours()} h"
+  })
 }
 
 test "a stay is cut to the period" {

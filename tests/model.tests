@@ -1,7 +1,7 @@
 // Compares the package with a slow model that lives through a short day one hour at a time.
 
 import dwell { Anomaly, ClockStatus, Policy, Reading, StateClock, Totals }
-import ../src/helpers { hour }
+import ../src/helpers { hour, tallies }
 import ./rows { Hour, Row, State, Who, build }
 
 // One subject's state at each hour up to the closing time, and what was odd about its rows.
@@ -135,22 +135,14 @@ test "totals match the model" (rows: [Row], closing: Hour, policy: Policy<State>
 }
 
 fn tallies_match(by_state: Map<State, Totals>, runs: [Run]) -> Bool {
-  for state, totals in by_state {
-    for (is_first, visits) in [(true, totals.first_visits), (false, totals.returns)] {
-      for (is_finished, tally) in [(true, visits.finished), (false, visits.in_progress)] {
-        alike = runs.filter(
-          run => run.state == state
-            and (run.visit == 1) == is_first
-            and run.is_finished == is_finished
-        )
-        if tally.stays != alike.size or tally.time() != alike.sum(run => run.hours) * 1h {
-          return false
-        }
-      }
-    }
-  }
+  tallies(by_state).all(found => {
+    alike = runs.filter(
+      run => (run.state, run.visit != 1, run.is_finished)
+        == (found.state, found.is_return, found.is_finished)
+    )
 
-  true
+    found.tally.stays == alike.size and found.tally.time() == alike.sum(run => run.hours) * 1h
+  })
 }
 
 // Goes through the period an hour at a time, and keeps the hours that each run was there for.

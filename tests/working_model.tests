@@ -1,9 +1,9 @@
 // Compares working time with the slow model in desks.tests.
 
-import dwell { Change, ClockStatus, Span, StateClock, Tally, Timeline, Totals }
+import dwell { Change, ClockStatus, Span, StateClock, Timeline }
 import tzdata
 import ./rows { State, Who }
-import ../src/helpers { history_of, span, utc }
+import ../src/helpers { history_of, span, tallies, utc }
 import ./desks { Desk, Hours, Tick, step, tick }
 
 test "working time matches the model" (desk: Desk, from: Tick) {
@@ -51,18 +51,15 @@ test "working totals match the model" (desk: Desk, events: [Event], closing: Tic
   expect by_state.keys() == history.totals().keys()
 
   stays = history.timelines.values().flat_map(timeline => timeline.stays)
-  for state, totals in by_state {
-    for (is_return, visits) in [(false, totals.first_visits), (true, totals.returns)] {
-      for (is_finished, tally) in [(true, visits.finished), (false, visits.in_progress)] {
-        alike = stays.filter(
-          stay => (stay.state, stay.is_return(), stay.is_finished())
-            == (state, is_return, is_finished)
-        )
-        expect tally.stays == alike.size
-        expect tally.time()
-          == alike.sum(stay => hours.working_time(stay.since, stay.since + stay.elapsed()))
-      }
-    }
+  for found in tallies(by_state) {
+    alike = stays.filter(
+      stay => (stay.state, stay.is_return(), stay.is_finished())
+        == (found.state, found.is_return, found.is_finished)
+    )
+
+    expect found.tally.stays == alike.size
+    expect found.tally.time()
+      == alike.sum(stay => hours.working_time(stay.since, stay.since + stay.elapsed()))
   }
 
   for _, timeline in history.timelines {
@@ -86,11 +83,10 @@ test "a period's working totals match the model, and add up" (
   by_state = history.working_totals_between(start, end, calendar)
   plain = history.totals_between(start, end)
   expect by_state.keys() == history.totals().keys()
+  expect tallies(by_state).map(found => (found.state, found.tally.stays))
+    == tallies(plain).map(found => (found.state, found.tally.stays))
 
   for state, totals in by_state {
-    expect tallies(totals).map(tally => tally.stays)
-      == tallies(plain[state]).map(tally => tally.stays)
-
     var worked = 0s, at = start
     while at < end {
       if hours.is_working(at) {
@@ -111,10 +107,6 @@ test "a period's working totals match the model, and add up" (
     expect own.values().sum(totals => totals.all().micros)
       == hours.working_time(max(start, timeline.started()), end).micros()
   }
-}
-
-fn tallies(totals: Totals) -> List<Tally> {
-  [totals.first_visits, totals.returns].flat_map(visits => [visits.finished, visits.in_progress])
 }
 
 // Lives through a timeline one step at a time, and returns the clock's time and when it was
