@@ -1,10 +1,7 @@
 // Runs a million changes through every call, in shapes that would show work that grows too fast.
 
 import dwell { Anomaly, Change, History, Policy, StateClock }
-
-const size = 1_000_000
-
-data WrongAnswer { about: Text }
+import ./common { check, size }
 
 fn main() {
   run("many short trails", subjects: 200_000, states: 7, moments: size)
@@ -36,14 +33,11 @@ fn run(shape: Str, subjects: Int, states: Int, moments: Int) {
   Console.print("{shape}: {Clock.monotonic() - start}")
 
   // No change here is listed twice, or both listed and kept.
-  if tallies.sum(tally => Int(tally.stays)) + history.anomalies.size != size {
-    fail WrongAnswer { about: "stays" }
-  }
-
-  if counts[0].by_state.values().sum() != subjects { fail WrongAnswer { about: "head counts" } }
+  check(tallies.sum(tally => Int(tally.stays)) + history.anomalies.size == size, "stays")
+  check(counts[0].by_state.values().sum() == subjects, "head counts")
 
   on_clocks = readings.values().sum(reading => i128(reading.elapsed.micros()))
-  if on_clocks != history.totals()[0].all().micros { fail WrongAnswer { about: "clocks" } }
+  check(on_clocks == history.totals()[0].all().micros, "clocks")
 }
 
 // Each subject's first change is superseded too, so sorting has to keep its two listings in order.
@@ -69,7 +63,7 @@ fn lose_every_start() {
     reason: if i % 2 == 0 { :start_missing(0) } else { :superseded_by(i / 2) },
   })
 
-  if history.anomalies != expected { fail WrongAnswer { about: "lost starts" } }
+  check(history.anomalies == expected, "lost starts")
 }
 
 fn minute(n: Int) -> Moment { Moment.epoch() + n * 1m }

@@ -1,24 +1,12 @@
 // Makes twelve monthly reports from a year of a million changes, with and without a calendar, for
 // all subjects at once and one at a time.
 
-import dwell { Calendar, Change, History, Policy, Span, Totals, Week }
+import dwell { Calendar, Span }
 import time { Date }
-import tzdata
-
-const size = 1_000_000
-
-data WrongAnswer { about: Text }
+import ./common { check, in_list_order, london_desk, micros, size, trails }
 
 fn main() {
-  day = [Span { start: 9h, end: 17h }]
-  calendar = Calendar.new(tzdata.load("Europe/London") else panic("London has no zone"), Week {
-    monday: day,
-    tuesday: day,
-    wednesday: day,
-    thursday: day,
-    friday: day,
-  })
-
+  calendar = london_desk([Span { start: 9h, end: 17h }])
   run("one change each", subjects: size, calendar)
   run("many short trails", subjects: 200_000, calendar)
   run("one long trail", subjects: 1, calendar)
@@ -29,15 +17,8 @@ fn run(shape: Str, subjects: Int, calendar: Calendar) {
     List.filled_by(13, i => Date { year: 2026 + i / 12, month: i % 12 + 1, day: 1 }.start_of_day())
   (first, closing) = (edges[0], edges[12])
 
-  // Each subject's changes come together, and its last stay runs through every later month.
-  each_has = size / subjects
-  changes =
-    List.filled_by(size, i => Change { subject: i / each_has, at: first + i * 31s, state: i % 3 })
-  history = History.new(changes, closing, Policy<Int> {
-    simultaneous: :in_list_order,
-    contradictory: :apply,
-  })
-
+  // Each subject's last stay runs through every later month.
+  history = in_list_order(trails(subjects, i => first + i * 31s), closing)
   began = Clock.monotonic()
 
   plain = List.filled_by(12, i => history.totals_between(edges[i], edges[i + 1]))
@@ -45,13 +26,8 @@ fn run(shape: Str, subjects: Int, calendar: Calendar) {
     List.filled_by(12, i => history.working_totals_between(edges[i], edges[i + 1], calendar))
   Console.print("{shape}, at once: {Clock.monotonic() - began}")
 
-  if plain.sum(month => micros(month)) != micros(history.totals()) {
-    fail WrongAnswer { about: "the year" }
-  }
-
-  if working.sum(month => micros(month)) != micros(history.working_totals(calendar)) {
-    fail WrongAnswer { about: "the working year" }
-  }
+  check(plain.sum(micros) == micros(history.totals()), "the year")
+  check(working.sum(micros) == micros(history.working_totals(calendar)), "the working year")
 
   resumed = Clock.monotonic()
   for i in 0..12 {
@@ -61,14 +37,8 @@ fn run(shape: Str, subjects: Int, calendar: Calendar) {
       worked += micros(timeline.working_totals_between(edges[i], edges[i + 1], calendar))
     }
 
-    if in_all != micros(plain[i]) or worked != micros(working[i]) {
-      fail WrongAnswer { about: "each subject's month" }
-    }
+    check(in_all == micros(plain[i]) and worked == micros(working[i]), "each subject's month")
   }
 
   Console.print("{shape}, one at a time: {Clock.monotonic() - resumed}")
-}
-
-fn micros(by_state: Map<Int, Totals>) -> i128 {
-  by_state.values().sum(totals => totals.all().micros)
 }
