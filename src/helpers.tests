@@ -73,7 +73,7 @@ pub fn london_zone() -> Zone {
   tzdata.load("Europe/London") else panic("London has no zone")
 }
 
-// The calendar of the ticket's cases.
+// An office in London that works `office_week()`.
 pub fn office(special_dates: [SpecialDate] = []) -> Calendar {
   Calendar.new(london_zone(), office_week(), special_dates)
 }

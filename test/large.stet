@@ -1,4 +1,6 @@
-// Runs a million changes through every call, in shapes that would show work that grows too fast.
+// Runs a million changes through a history, its totals, head counts and a clock, in shapes that
+// would show work that grows too fast. large_working.stet adds a calendar, and large_periods.stet
+// adds periods.
 
 import dwell { Anomaly, Change, History, Policy, StateClock }
 import ./common { check, size }

@@ -66,7 +66,7 @@ pub fn Hours.calendar(self) -> Calendar {
   Calendar.new(@zone, week, @special_dates)
 }
 
-// The ticket's rule, for a moment well inside the years 0 to 9999.
+// README.md's rule for working time, for a moment well inside the years 0 to 9999.
 pub fn Hours.is_working(self, at: Moment) -> Bool {
   shown = @zone.to_local(at)
   special = @special_dates.first_where(special => special.date == shown.date)
