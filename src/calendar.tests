@@ -1,5 +1,5 @@
 import tzdata
-import ./helpers { date, london, london_zone, office, office_week, span, utc }
+import ./helpers { date, london, london_zone, night_week, office, office_week, span, utc }
 
 fn Calendar.on_london_day(self, day: Str) -> Duration {
   @working_time(london("{day} 00:00"), london("{day} 23:59") + 1m)
@@ -37,21 +37,10 @@ test "a special date's spans replace its weekday's, and their overlaps count onc
 }
 
 test "a holiday cuts two night shifts short, and two special dates cancel one" {
-  (morning, evening) = (span(0h, 6h), span(22h, 24h))
-  both = [morning, evening]
-  week = Week {
-    monday: [evening],
-    tuesday: both,
-    wednesday: both,
-    thursday: both,
-    friday: both,
-    saturday: [morning],
-  }
-
   (friday, saturday) = (date("2026-12-25"), date("2026-12-26"))
-  holiday = Calendar.new(london_zone(), week, [SpecialDate { date: friday, spans: [] }])
-  canceled = Calendar.new(london_zone(), week, [
-    SpecialDate { date: friday, spans: [morning] },
+  holiday = Calendar.new(london_zone(), night_week(), [SpecialDate { date: friday, spans: [] }])
+  canceled = Calendar.new(london_zone(), night_week(), [
+    SpecialDate { date: friday, spans: [span(0h, 6h)] },
     SpecialDate { date: saturday, spans: [] },
   ])
 

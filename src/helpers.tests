@@ -69,6 +69,20 @@ pub fn office_week() -> Week {
   Week { monday: day, tuesday: day, wednesday: day, thursday: day, friday: day }
 }
 
+// Five shifts from 22:00 to 06:00, which begin on Monday to Friday.
+pub fn night_week() -> Week {
+  (morning, evening) = (span(0h, 6h), span(22h, 24h))
+  both = [morning, evening]
+  Week {
+    monday: [evening],
+    tuesday: both,
+    wednesday: both,
+    thursday: both,
+    friday: both,
+    saturday: [morning],
+  }
+}
+
 pub fn london_zone() -> Zone {
   tzdata.load("Europe/London") else panic("London has no zone")
 }

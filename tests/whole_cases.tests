@@ -4,7 +4,9 @@
 import dwell {
   Anomaly, Calendar, History, SpecialDate, StateClock, Tally, Totals, Week, WorkingReading,
 }
-import ../src/helpers { change, date, history_of, hour, london, london_zone, office, span, utc }
+import ../src/helpers {
+  change, date, history_of, hour, london, london_zone, night_week, office, span, utc,
+}
 
 // Each stay's state, length and visit number.
 fn stays_in(history: History<Text, Text>) -> List<(Text, Duration, Int)> {
@@ -110,29 +112,18 @@ test "a period can be split as the clocks go back" {
 }
 
 test "a holiday stops a night shift's clock at midnight, unless the date keeps its morning" {
-  (morning, evening) = (span(0h, 6h), span(22h, 24h))
-  both = [morning, evening]
-  week = Week {
-    monday: [evening],
-    tuesday: both,
-    wednesday: both,
-    thursday: both,
-    friday: both,
-    saturday: [morning],
-  }
-
   (friday, saturday) = (date("2026-12-25"), date("2026-12-26"))
   history = history_of(
     [change("ticket", london("2026-12-24 22:00"), "open")],
     closing: london("2026-12-25 12:00"),
   )
 
-  holiday = Calendar.new(london_zone(), week, [SpecialDate { date: friday, spans: [] }])
+  holiday = Calendar.new(london_zone(), night_week(), [SpecialDate { date: friday, spans: [] }])
   expect history.read_working_clocks(open_for(8h), holiday)["ticket"]
     == WorkingReading { elapsed: 2h, status: :running(6h), due: london("2026-12-26 06:00") }
 
-  canceled = Calendar.new(london_zone(), week, [
-    SpecialDate { date: friday, spans: [morning] },
+  canceled = Calendar.new(london_zone(), night_week(), [
+    SpecialDate { date: friday, spans: [span(0h, 6h)] },
     SpecialDate { date: saturday, spans: [] },
   ])
   expect history.read_working_clocks(open_for(8h), canceled)["ticket"]
