@@ -20,10 +20,7 @@ None.
 - A state that's entered and left at one moment isn't a visit, so a later visit isn't a return.
 - Leaving a state and coming back at the same moment doesn't break the stay.
 - Of a subject's changes at one moment, only the last that's applied can be `:already_in_state`. An earlier one is superseded, even if it only repeated the subject's state, and a second copy is a duplicate.
-- A final state, such as "delivered", doesn't end the trail. That stay is in progress like any other last stay.
-- A subject whose changes are all after the closing time has no timeline and no clock reading.
 - No change is too early. A missing date that arrives as zero starts a stay in 1970, and isn't listed.
 - A clock that stops exactly on its limit has reached it. A caller who wants "went over" compares the reading's `elapsed` with the limit.
-- A clock is never reset, and keeps counting after its limit.
 - A clock with no calendar gives no due moment.
 - A calendar with several faults is refused for just one of them. A date that's given twice is refused even if its spans are the same.

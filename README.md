@@ -1,16 +1,34 @@
 # dwell
-Turns lists of status changes into stays, revisits and head counts at any moment, with clocks that run only in the states that you choose. With a calendar, totals and clocks count only working hours. Totals can cover the whole history or one period, such as a month. It suits support tickets, parcels, job applications and anything else that leaves such a trail. It reads no files and no system clock.
+This Stet package works out how long things spend in each state. You give it a list of status changes, such as those of support tickets, parcels or job applications. It tells you where the time went, how many were in each state at any moment, and when each one reached a time limit. It can count only working hours, and it can report on one period, such as a month. It reads no files and no system clock.
 
-Add it to a Stet program with `stet add DIR local/dwell`, where DIR is this folder.
+## The words on this page
+- A **subject** is one thing that you follow, such as a ticket. A **change** says that a subject entered a **state**, such as open or waiting, at some moment.
+- The **closing time** is the moment up to which you want answers, which is often when the log was exported. A subject has **started** if it has a change at or before that time.
+- A **stay** is a subject's unbroken time in one state. Its first stay in a state is a **first visit**, and any later one is a **return**. A stay is **finished** when the next begins, so the last is always **in progress**, even in a final state such as delivered.
+- A **timeline** is one subject's stays, and a **history** has every started subject's timeline.
+- A **clock** is like a stopwatch with a limit, and runs only while a subject is in the states that you choose.
+- Your **policy** says what to do when changes are simultaneous or contradictory. An **anomaly** is an entry in the history's list of such odd changes.
+
+## Getting started
+Make a program and add the package to it, where DIR is the full path of this folder.
+
+```sh
+stet new desk tool empty
+cd desk
+stet add DIR local/dwell
+```
+
+Then put this in src/main.stet. It follows a ticket that's opened at 09:00, waits for its customer from 11:00 to 14:00, and is still open at the closing time, 17:00.
 
 ```stet
 import local/dwell { Change, History, Policy, StateClock }
+import time
 
 type Status = open | waiting | closed
 
 fn hour(n: Int) -> Moment { Moment.epoch() + n * 1h }
 
-test "a ticket that waited for its customer" {
+fn main() {
   changes: List<Change<Text, Status>> = [
     Change { subject: "printer", at: hour(9), state: :open },
     Change { subject: "printer", at: hour(11), state: :waiting },
@@ -18,41 +36,102 @@ test "a ticket that waited for its customer" {
   ]
 
   policy = Policy<Status> { simultaneous: :in_list_order, contradictory: :apply }
-  history = History.new(changes, hour(17), policy)
-  expect history.anomalies.is_empty()
+  history = History.new(changes, closing: hour(17), policy)
+  Console.print("Odd changes: {history.anomalies.size}")
 
   // Totals have only the states that someone stayed in.
-  open = try history.totals().get(:open)
-  expect open.first_visits.finished.time() == 2h
-  expect open.returns.in_progress.time() == 3h
+  if history.totals().get(:open) is some(open) {
+    Console.print("Open at first: {open.first_visits.finished.hours()} h")
+    Console.print("Open again, so far: {open.returns.in_progress.hours()} h")
+  }
 
-  expect history.head_counts([hour(12)])[0].in_state(:waiting) == 1
+  noon = history.head_counts([hour(12)])[0]
+  Console.print("Waiting at noon: {noon.in_state(:waiting)}")
 
-  readings = history.read_clocks(StateClock { runs_in: [:open], limit: 4h })
-  expect readings.get("printer")?.status == :reached(hour(16))
+  for ticket, reading in history.read_clocks(StateClock { runs_in: [:open], limit: 4h }) {
+    if reading.status is :reached(at) {
+      Console.print("The {ticket} ticket had been open for 4 h at {time.time_of_day(at)}")
+    }
+  }
 }
 ```
 
-demo/main.stet is a whole program to start from. Subjects and states can be Texts, numbers, your own variants or any other owned key of a Map.
+`stet run` prints:
 
-## Calls
+```text
+Odd changes: 0
+Open at first: 2 h
+Open again, so far: 3 h
+Waiting at noon: 1
+The printer ticket had been open for 4 h at 16:00:00
+```
+
+For a fuller report on a day at a support desk, run `stet run demo/main.stet` in this folder. The later examples on this page are tests, so put one in src/main.tests and run `stet test`.
+
+Subjects and states can be Texts, numbers, your own variants or any other owned key of a Map. The changes may be in any order. At the moment of a change, a subject is in its new state, and that goes for the closing time too. Asking about a later moment fails with `AfterClosing`, which holds that moment and the closing time.
+
+## Choosing a policy
+Every history needs a policy, and neither of its two fields has a default, since the right choice depends on your log.
+
+### Simultaneous changes
+A subject's changes are applied oldest first. Those at the same moment are applied one after another, and only the state that they end in gets a stay. `simultaneous` gives their order:
+- `:in_list_order` suits a log that's written oldest first.
+- `:in_reverse_list_order` suits an export that's newest first.
+- `:in_state_order([:open, :waiting, :closed])` follows your workflow. States that you leave out go first, and any ties that remain go in list order.
+
+For a log with retries, or in no order, use `:in_state_order` and name every state. The stays are then the same however the list is ordered, and however often a change is repeated with its own moment. The list orders don't suit such a log: a retry that comes after another change at that moment isn't a duplicate, and `previous` never orders changes.
+
+The price is that a subject who really went backward within one moment ends in the later state. **With `:skip`, its later changes can then be dropped too,** even if the log is complete. Take the order open, held, done, and a log with open at 09:00, open→held and held→open at 11:00, and open→done at 12:00. The ticket is put in held at 11:00, so the 12:00 change is skipped, and it's held until the closing time. `:apply` recovers at the next change, so the ticket is held for an hour and then done. If subjects can go backward within a moment, use `:apply`, or a list order if your log is in order and has no retries.
+
+**A state that's missing from the order loses to every named one** at the same moment, since it goes first and any change that's applied after it supersedes it. With that order, and open and open→spam both at 09:00, the ticket was spam but is reported as open, and a 4 h clock on open is reached at 13:00. So when your workflow gains a state, you must add it to the order.
+
+### Contradictory changes
+A change may name the state that it came from, as `previous`. If the subject was in another state, the change is a contradiction. `contradictory` says what happens then:
+- `:apply` believes the new state, which suits a log with gaps.
+- `:skip` leaves the subject where it was, which suits a log with stale writes. It doesn't recover after a lost change, or after simultaneous ones that were put in the wrong order, but goes on skipping until a change agrees with that state or has no `previous`.
+
+### Anomalies
+Check `history.anomalies` to see whether your policy suits your log. Each one gives a change's position in your list, counting from 0, and one of these reasons.
+
+| An anomaly's reason | What happened to the change |
+|-|-|
+| `:after_closing` | It was left out, being later than the closing time. |
+| `:superseded_by(position)` | That change moved the subject on at the same moment. |
+| `:duplicate_of(position)` | That change had just entered the same state at the same moment. This one was left out, and isn't a contradiction, whatever its `previous` says. |
+| `:already_in_state` | The subject had been in that state since an earlier moment, and its stay goes on. |
+| `:contradiction_applied(state)` | The subject was in this state, and not in `previous`. The change may be listed again, as superseded or already in its state. |
+| `:contradiction_skipped(state)` | The same, and the change was left out. |
+| `:start_missing(state)` | It's a started subject's first change, in the policy's order, but its `previous` names this state, which may be the one that it enters. It isn't a contradiction, and was applied. It may be listed again, as superseded. |
+
+### A log that has lost a subject's start
+An export that begins on a date cuts off the subjects that began earlier. The log can't say when they did, so no stay is made up, and the history of a subject with `:start_missing` begins at the first change that's left:
+- **Its times are too short.** What came earlier is in no stay, total or period, and head counts leave the subject out until then.
+- **Its visits are numbered from there,** so a return can count as a first visit.
+- **Its clocks can show too little,** so they can be reached or due too late, or hide a breach. Take a ticket that was open from 09:00, and a log with only open→held at 12:00, held→open at 14:00 and open→done at 16:00. A 4 h clock on open was really reached at 15:00, but is paused with 2 h left.
+
+So export those subjects' earlier changes too, or mark their figures as incomplete. **A lost start can't be seen if the first change has no `previous`.** Nothing is listed then, and the figures are just as wrong.
+
+A complete log gets this reason too, if the policy puts the wrong one of a subject's opening changes first, or if a new subject's `previous` is a placeholder such as `""`. Pass none for that.
+
+## Stays, totals, head counts and clocks
 | Call | What it gives |
 |-|-|
-| `History.new(changes, closing, policy)` | Every subject's stays up to the closing time. The changes may be in any order. |
-| `history.anomalies` | Each odd change, by its position in your list, with the reason. |
+| `History.new(changes, closing, policy)` | Every subject's stays up to the closing time. |
 | `history.timelines` | A Map from each started subject to its `Timeline`. |
+| `timeline.stays`, `current()`, `started()` | Its stays, oldest first, the last of them, and when the first began. A stay has a `state`, `since`, `elapsed()`, a `visit` number that's 1 for a first visit, and an `end` that's `:finished(moment)` or `:in_progress(closing)`. |
+| `timeline.state_at(moment)` | The state then, or none before the first change. |
 | `history.totals()`, `timeline.totals()` | For each state, its `first_visits` and `returns`, each split into `finished` and `in_progress`. `all()` adds up either level. |
 | `history.head_counts(moments)` | The number of subjects in every state at each moment. Each call sorts the stays, so ask for many moments at once. |
 | `history.read_clocks(clock)`, `timeline.read_clock(clock)` | The time on the clock at closing, and `:reached(moment)`, `:running(left)` or `:paused(left)`. Each call goes through the clock's states, so with a long list of them, read all subjects at once. |
-| `timeline.stays`, `current()`, `started()` | Its stays, oldest first, the last of them, and when the first began. A stay has a `state`, `since`, `visit` number, `elapsed()` and an `end` that's `:finished(moment)` or `:in_progress(closing)`. |
-| `timeline.state_at(moment)` | The state then, or none before the first change. |
 
-A total is a `Tally`, with `stays`, exact `micros`, `hours()` and `mean()`. Its `time()` is a Duration, or none past a Duration's 36,000 years, which many subjects together can reach.
+A total is a `Tally`, with `stays`, exact `micros`, `hours()` and `plus(other)`. Its `mean()` is rounded down to a microsecond, or is none if there are no stays. Its `time()` is a Duration, or none past a Duration's 36,000 years, which many subjects together can reach.
 
-At the moment of a change, a subject is in its new state. That goes for the closing time too. Asking about a later moment fails with `AfterClosing`.
+A clock reaches its limit at the first moment that it shows it or, for a limit of zero, when it first runs. It's never reset, and keeps counting after its limit. Making a `StateClock` with a negative limit panics, so use `Limit.of` on a limit from outside.
+
+Subjects come in the order that your list first names them, and states in the order that those subjects' stays first have them. Anomalies are in the order of your list, and head counts in the order that you asked for them.
 
 ## Working hours
-A `Calendar` has a time zone, each weekday's spans, and any special dates.
+With a `Calendar`, totals and clocks count only working time. A calendar has a time zone, the spans of time that are worked on each weekday, and any special dates, such as holidays.
 
 ```stet
 import local/dwell { Calendar, Change, History, Policy, Span, SpecialDate, StateClock, Week }
@@ -97,7 +176,7 @@ A span's `start` and `end` are what the clock shows, in whole minutes from `0h` 
 
 **Calendars are large, so share one among customers with the same hours,** zone and special dates. One each for 2,000 London customers takes about 10 s and 1.2 GB. Storing the same calendar in each customer's record copies it, which takes nearly as much memory. So make one `Frozen.of(calendar)`, store that in each record, and pass its `.value` to the calls above.
 
-A clock with a calendar reaches its limit at the first moment that it shows it: Friday at 17:00, and not Monday at 09:00. A limit of zero is reached at the first working moment in one of its states, which may be the closing time. Running or paused goes by the subject's state alone, even at night. `due` is when a running clock will reach its limit if the subject stays put. It's none if the working time ends first, or if the clock is paused or reached.
+A clock with a calendar also reaches its limit at the first moment that it shows it: Friday at 17:00, and not Monday at 09:00. A limit of zero is reached at the first working moment in one of its states, which may be the closing time. Running or paused goes by the subject's state alone, even at night. `due` is when a running clock will reach its limit if the subject stays put. It's none if the working time ends first, or if the clock is paused or reached.
 
 `Calendar.new` fails with a `CalendarError`, which prints what's wrong and where:
 - `:bad_span(bad)` has the weekday or date, the span's position in its list, counting from 0, and the fault: `:leaves_the_day`, `:ends_too_soon` (it doesn't end after it starts) or `:not_in_whole_minutes`.
@@ -140,7 +219,7 @@ test "no shift on Christmas night" {
 ```
 
 ## A month's report
-Build the history from all of your changes, and then ask it for each period. With only the month's changes, subjects that were carried over would lose time, and some returns would become first visits.
+A period is the range of time that a report covers. Build the history from all of your changes, and then ask it for each period. With only the month's changes, subjects that were carried over would lose time, and some returns would become first visits.
 
 ```stet
 import local/dwell { Calendar, Change, History, Policy, Span, Week }
@@ -181,47 +260,11 @@ test "February at the desk" {
 | `history.totals_between(start, end)`, `timeline.totals_between(start, end)` | The same states and order as `totals()`, with each stay cut to the period. A state that nobody was in then has empty tallies. Each call goes through all the stays. |
 | `history.working_totals_between(start, end, calendar)`, `timeline.working_totals_between(start, end, calendar)` | The same stays, with only their working time, even if that's zero. |
 
-A period includes its start and not its end. A stay counts, once, if the subject was in it at some moment of the period. So one that spans two months counts in both: the months' times add up, but their numbers of stays don't, and `mean()` is of the stays as they were cut.
+A period includes its start and not its end. A stay counts, once, if the subject was in it at some moment of the period, so a stay that begins at the closing time is in no period. One that spans two months counts in both: the months' times add up, but their numbers of stays don't, and `mean()` is of the stays as they were cut.
 
 Whether a stay is a first visit or a return goes by the subject's whole history. It's `finished` if the subject had left it by the period's end, or left exactly then. Otherwise it's `in_progress`, even if it has finished since.
 
 A period may begin before anyone had started, and one whose end isn't later than its start has no stays. If the start or the end is after the closing time, the call fails with `AfterClosing`. So for the month so far, end the period at `history.closing`.
-
-## The policy
-A subject's changes are applied oldest first. Those at the same moment are applied one after another, and only the state that they end in gets a stay. `simultaneous` gives their order:
-- `:in_list_order` suits a log that's written oldest first.
-- `:in_reverse_list_order` suits an export that's newest first.
-- `:in_state_order([:open, :waiting, :closed])` follows your workflow. States that you leave out go first, and any ties that remain go in list order.
-
-For a log with retries, or in no order, use `:in_state_order` and name every state. The stays are then the same however the list is ordered, and however often a change is repeated with its own moment. The list orders don't suit such a log: a retry that comes after another change at that moment isn't a duplicate, and `previous` never orders changes.
-
-The price is that a subject who really went backward within one moment ends in the later state. **With `:skip`, its later changes can then be dropped too,** even if the log is complete. Take the order open, held, done, and a log with open at 09:00, open→held and held→open at 11:00, and open→done at 12:00. The ticket is put in held at 11:00, so the 12:00 change is skipped, and it's held until the closing time. `:apply` recovers at the next change, so the ticket is held for an hour and then done. If subjects can go backward within a moment, use `:apply`, or a list order if your log is in order and has no retries.
-
-**A state that's missing from the order loses to every named one** at the same moment, since it goes first and any change that's applied after it supersedes it. With that order, and open and open→spam both at 09:00, the ticket was spam but is reported as open, and a 4 h clock on open is reached at 13:00. So when your workflow gains a state, you must add it to the order.
-
-A change may name the state that it came from, as `previous`. If the subject was in another state, the change is a contradiction. `contradictory` says what happens then:
-- `:apply` believes the new state, which suits a log with gaps.
-- `:skip` leaves the subject where it was, which suits a log with stale writes. It doesn't recover after a lost change, or after simultaneous ones that were put in the wrong order, but goes on skipping until a change agrees with that state or has no `previous`.
-
-| An anomaly's reason | What happened to the change |
-|-|-|
-| `:after_closing` | It was left out, being later than the closing time. |
-| `:superseded_by(position)` | That change moved the subject on at the same moment. |
-| `:duplicate_of(position)` | That change had just entered the same state at the same moment. This one was left out, and isn't a contradiction, whatever its `previous` says. |
-| `:already_in_state` | The subject had been in that state since an earlier moment, and its stay goes on. |
-| `:contradiction_applied(state)` | The subject was in this state, and not in `previous`. The change may be listed again, as superseded or already in its state. |
-| `:contradiction_skipped(state)` | The same, and the change was left out. |
-| `:start_missing(state)` | It's a started subject's first change, in the policy's order, but its `previous` names this state, which may be the one that it enters. It isn't a contradiction, and was applied. It may be listed again, as superseded. |
-
-### A log that has lost a subject's start
-An export that begins on a date cuts off the subjects that began earlier. The log can't say when they did, so no stay is made up, and the history of a subject with `:start_missing` begins at the first change that's left:
-- **Its times are too short.** What came earlier is in no stay, total or period, and head counts leave the subject out until then.
-- **Its visits are numbered from there,** so a return can count as a first visit.
-- **Its clocks can show too little,** so they can be reached or due too late, or hide a breach. Take a ticket that was open from 09:00, and a log with only open→held at 12:00, held→open at 14:00 and open→done at 16:00. A 4 h clock on open was really reached at 15:00, but is paused with 2 h left.
-
-So export those subjects' earlier changes too, or mark their figures as incomplete. **A lost start can't be seen if the first change has no `previous`.** Nothing is listed then, and the figures are just as wrong.
-
-A complete log gets this reason too, if the policy puts the wrong one of a subject's opening changes first, or if a new subject's `previous` is a placeholder such as `""`. Pass none for that.
 
 ## What's proved
 The spec's rules:
@@ -275,7 +318,6 @@ Every call:
 - The proofs rely on what Stet's own library says of itself, and on memory not running out.
 
 ### What's checked at run time
-- Making a `StateClock` with a negative limit panics, so use `Limit.of` on a limit from outside.
 - `Tally.plus`, which `totals()` and `all()` use, panics past 2^56 stays, which is more than a history can hold. That's the one `panic` that `stet add` mentions.
 
 ### What's only tested
