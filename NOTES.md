@@ -23,4 +23,5 @@ None.
 - No change is too early. A missing date that arrives as zero starts a stay in 1970, and isn't listed.
 - A clock that stops exactly on its limit has reached it. A caller who wants "went over" compares the reading's `elapsed` with the limit.
 - A clock with no calendar gives no due moment.
+- If a period's start and end are both after the closing time, `AfterClosing` holds the start.
 - A calendar with several faults is refused for just one of them. A date that's given twice is refused even if its spans are the same.

@@ -2,7 +2,7 @@
 This Stet package works out how long things spend in each state. You give it a list of status changes, such as those of support tickets, parcels or job applications. It tells you where the time went, how many were in each state at any moment, and when each one reached a time limit. It can count only working hours, and it can report on one period, such as a month. It reads no files and no system clock.
 
 ## The words on this page
-- A **subject** is one thing that you follow, such as a ticket. A **change** says that a subject entered a **state**, such as open or waiting, at some moment.
+- A **subject** is one thing that you follow, such as a ticket. A **change** says that a subject entered a **state**, such as open or waiting, at some moment. It may also name the state that it came from, as `previous`, and this page writes such a change as open→waiting.
 - The **closing time** is the moment up to which you want answers, which is often when the log was exported. A subject has **started** if it has a change at or before that time.
 - A **stay** is a subject's unbroken time in one state. Its first stay in a state is a **first visit**, and any later one is a **return**. A stay is **finished** when the next begins, so the last is always **in progress**, even in a final state such as delivered.
 - A **timeline** is one subject's stays, and a **history** has every started subject's timeline.
@@ -86,7 +86,7 @@ The price is that a subject who really went backward within one moment ends in t
 **A state that's missing from the order loses to every named one** at the same moment, since it goes first and any change that's applied after it supersedes it. With that order, and open and open→spam both at 09:00, the ticket was spam but is reported as open, and a 4 h clock on open is reached at 13:00. So when your workflow gains a state, you must add it to the order.
 
 ### Contradictory changes
-A change may name the state that it came from, as `previous`. If the subject was in another state, the change is a contradiction. `contradictory` says what happens then:
+If a change has a `previous`, and the subject was in another state, the change is a contradiction. `contradictory` says what happens then:
 - `:apply` believes the new state, which suits a log with gaps.
 - `:skip` leaves the subject where it was, which suits a log with stale writes. It doesn't recover after a lost change, or after simultaneous ones that were put in the wrong order, but goes on skipping until a change agrees with that state or has no `previous`.
 
@@ -118,11 +118,11 @@ A complete log gets this reason too, if the policy puts the wrong one of a subje
 |-|-|
 | `History.new(changes, closing, policy)` | Every subject's stays up to the closing time. |
 | `history.timelines` | A Map from each started subject to its `Timeline`. |
-| `timeline.stays`, `current()`, `started()` | Its stays, oldest first, the last of them, and when the first began. A stay has a `state`, `since`, `elapsed()`, a `visit` number that's 1 for a first visit, and an `end` that's `:finished(moment)` or `:in_progress(closing)`. |
+| `timeline.stays`, `current()`, `started()` | Its stays, oldest first, the last of them, and when the first began. A stay has a `state`, `since`, `elapsed()`, `is_return()`, a `visit` number that counts the subject's stays in that state so far, and an `end` that's `:finished(moment)` or `:in_progress(closing)`. |
 | `timeline.state_at(moment)` | The state then, or none before the first change. |
 | `history.totals()`, `timeline.totals()` | For each state, its `first_visits` and `returns`, each split into `finished` and `in_progress`. `all()` adds up either level. |
 | `history.head_counts(moments)` | The number of subjects in every state at each moment. Each call sorts the stays, so ask for many moments at once. |
-| `history.read_clocks(clock)`, `timeline.read_clock(clock)` | The time on the clock at closing, and `:reached(moment)`, `:running(left)` or `:paused(left)`. Each call goes through the clock's states, so with a long list of them, read all subjects at once. |
+| `history.read_clocks(clock)`, `timeline.read_clock(clock)` | For each started subject, the time `elapsed` on its clock at closing, and a `status` that's `:reached(moment)`, `:running(left)` or `:paused(left)`. Each call goes through the clock's states, so with a long list of them, read all subjects at once. |
 
 A total is a `Tally`, with `stays`, exact `micros`, `hours()` and `plus(other)`. Its `mean()` is rounded down to a microsecond, or is none if there are no stays. Its `time()` is a Duration, or none past a Duration's 36,000 years, which many subjects together can reach.
 
@@ -266,73 +266,37 @@ Whether a stay is a first visit or a return goes by the subject's whole history.
 
 A period may begin before anyone had started, and one whose end isn't later than its start has no stays. If the start or the end is after the closing time, the call fails with `AfterClosing`. So for the month so far, end the period at `history.closing`.
 
+## Speed and memory
+These were measured with a million changes, by the three large programs in test/.
+
+| Work | Time | Memory |
+|-|-|-|
+| A history, its totals, a thousand head counts and a clock | Under 0.5 s | 140 MB |
+| A history with half a million lost starts | Under 0.5 s | 190 MB |
+| Working totals and two clocks, for a million subjects over ten years | About 1 s | 230 MB |
+| Twelve monthly reports with a calendar and twelve without, for a million subjects | About 1.5 s, or 2 s one subject at a time | 230 MB |
+
 ## What's proved
-The spec's rules:
-- A subject's stays add up exactly to the time from its first change to the closing time.
-- At any moment up to the closing time, each started subject is in exactly one stay. `state_at` gives that stay's state, and a state's head count is the number of subjects in it.
-- A subject's last stay is in progress, and every other one finished when the next began.
+`stet prove` shows that these hold for every input:
+- **No time is lost.** A subject's stays add up exactly to the time from its first change to the closing time. At any moment of that time it's in exactly one stay, and only the last is in progress.
+- **No change vanishes, and no stay is made up.** Each change starts a stay or is listed, exactly as your policy and the table of reasons say.
+- **The reports match the stays.** Visit numbers, totals, head counts and clocks are exact, and come in the order given above. A clock reaches its limit neither early nor late.
+- **Working time follows the calendar** to the microsecond, in totals and in clocks. A due moment comes true if the subject has no further change up to and including it.
+- **Periods have just their own stays and time.** Where one ends as another begins, and neither runs backward, each state's times in the two add up exactly to its time in the period that spans both.
+- **Every call ends, and fails just when this page says,** even `Calendar.new`, whose loop `stet add` says may not terminate. No index is out of range, and no arithmetic overflows.
 
-What becomes of your changes:
-- Every change starts a stay or is listed, and every stay has the subject, moment and state of a change that you gave.
-- A change starts a stay exactly when it's the last that the policy applies to its subject at that moment, and the subject wasn't in that state already.
-- Each reason in the table that's true of a change is listed once, and no other is listed. Of a subject's changes at one moment, only the last that's applied can be `:already_in_state`.
-- Up to the closing time, a subject's only or last change at a moment, in the policy's order, puts it in that change's state. Under `:skip`, that holds if the change has no `previous`.
-- Under `:skip`, once a subject has started, its only change at a moment takes effect if `previous` is right. If that's wrong, the subject stays where it was.
-- A started subject has exactly one change listed as `:start_missing` if its first change has a `previous`, and otherwise none. It's that change, with that state.
-- A change with a `previous` is listed, unless the subject was in that state until then, or an earlier one of its changes at that moment was to that state.
-- A change that's listed as `:already_in_state` falls inside a stay in that state, which began earlier.
+Two things are checked at run time, and panic: a negative limit, and more than 2^56 stays in `Tally.plus`, which `totals()` and `all()` use. No history can hold that many, and it's the one `panic` that `stet add` mentions.
 
-The reports:
-- A stay's visit number counts the subject's stays in that state so far, and `is_return()` is true from the second on.
-- Each stay is totaled once, with its exact time, in the right one of its state's four tallies: first visit or return, finished or in progress.
-- `all()` and `plus()` add up their tallies exactly. `time()` is exact, or none if it's too long. `mean()` is rounded down to a microsecond, and is none just when there are no stays.
-- A clock shows exactly the time spent in its states. A limit is reported as reached exactly when it was: at the first moment that the clock showed it or, for a limit of zero, when the clock first ran.
-- Timelines and clock readings have exactly the started subjects, in the order that your list first names them. Totals and head counts have exactly the states that those subjects stayed in, in the order that their stays first have them. Anomalies are in the order of your list, and head counts in the order that you asked for them.
-- `state_at` and `head_counts` fail just when you ask about a moment after the closing time, and `AfterClosing` holds such a moment of yours and the closing time.
+The proofs have limits:
+- They cover four pairs of subject and state: Ints, Texts, a Text with a plain variant, and a record with a variant that holds values. Other types run the same code, and proved.stet is where to add a pair.
+- They follow this page's rules as they're written in rules/, promises/ and the code's claims, and only a reader can check that the two agree.
+- They can't tell whether your policy suits your log, or whether a zone's data is right and up to date.
+- They rely on what Stet's own library says of itself, and on memory not running out.
 
-Working hours:
-- A calendar is refused exactly for the faults above, and the fault and place that it names are real.
-- A calendar's working moments are exactly those of the rule above, and `working_time` counts them to the microsecond.
-- A subject's stays' working times add up exactly to the working time from its first change to the closing time, and none is longer than its stay.
-- Working totals have the same states, order and numbers of stays as the others, and each tally has exactly the working time of its stays.
-- A clock with a calendar shows exactly the working time spent in its states, and reaches its limit neither early nor late.
-- Its reading has a due moment exactly when it's `:running` and the calendar has enough working time left.
-- A due moment comes true: if the subject has no further change up to and including that moment, a history that closes then shows its clock as reached exactly then.
-
-Periods, for one subject or all, with or without a calendar:
-- A period's totals have the same states and order as `totals()`. They count exactly the stays that a subject was in at some moment of the period, with exactly their time, or working time, inside it. So a stay that begins at the closing time is in no period.
-- A stay is totaled as a return if it's one in the whole history, and as finished only if the subject had left it by the period's end, or left exactly then.
-- Where one period ends as another begins, and neither runs backward, each state's times in the two add up exactly to its time in the period that spans both.
-- A subject's times in a period add up exactly to the part of the period from its first change on or, with a calendar, to that part's working time.
-- A call fails just when the start or the end is after the closing time, and `AfterClosing` holds that moment and the closing time. If both are late, it holds the start.
-
-Every call:
-- No index is out of range, no arithmetic overflows, and only `Tally.plus` can panic.
-- Every call ends, even `Calendar.new`, whose loop `stet add` says may not terminate.
-
-### Where the proofs stop
-- They're checked for four pairs of subject and state: Ints, Texts, a Text with a plain variant as in the example, and a record with a variant that holds values. Other types run the same code, but have no proof here. To add a pair, see proved.stet.
-- The proofs follow this page's rules as they're written in Stet, and only a reader can check that the two agree. The policy and the table of reasons are in rules/changes.stet, the calendar's rule and faults in rules/hours.stet, and a period's rules in rules/periods.stet.
-- They show that your policy was followed, and not that it suits your log. Check `history.anomalies` for that.
-- A zone's clock shows what its `offset_at` says. The proofs can't tell whether the zone's data is right or up to date.
-- The proofs rely on what Stet's own library says of itself, and on memory not running out.
-
-### What's checked at run time
-- `Tally.plus`, which `totals()` and `all()` use, panics past 2^56 stays, which is more than a history can hold. That's the one `panic` that `stet add` mentions.
-
-### What's only tested
+## What's only tested
+`stet test --scripts` runs the examples on this page and compares the package with slow models. These have tests, but no proof:
 - `hours()`, which is a float, and the wording of `AfterClosing` and `CalendarError`.
-- That when a change is listed twice, its contradiction or missing start comes first.
-- That delivering every change twice in a row leaves the totals as they were.
-- That with every state in `:in_state_order`, retries and the list's order change no stay.
-- That changes after a period's end, and a later closing time, don't change its tallies.
-- That a call's work grows little faster than its input and its answer, even with as many states as changes, or with many special dates and clock changes.
-- That the examples above run in a program that has just added the package.
-
-Apart from the proofs, tests compare the package with slow models, with and without a calendar, and check each listed reason against the finished history.
-
-test/large.stet runs a million changes through a history, its totals, a thousand head counts and a clock. That took under half a second and 140 MB when it was measured. It also lists half a million lost starts among a million changes, which took as long and 190 MB.
-
-test/large_working.stet runs a million changes over ten years, a few of them dated year 1, through working totals and two clocks, for all subjects at once and one at a time. Its slowest shape, a million subjects, took about a second and 230 MB.
-
-test/large_periods.stet makes twelve monthly reports from a million changes, with a calendar and again without. In its slowest shape, a million subjects, the 24 reports took about 1.5 s, or 2 s one subject at a time, in 230 MB.
+- When a change is listed twice, its contradiction or missing start comes first.
+- Delivering every change twice in a row changes no total. With every state in `:in_state_order`, retries and the list's order change no stay.
+- Changes after a period's end, and a later closing time, don't change its tallies.
+- A call's work grows little faster than its input and its answer, even with as many states as changes, or with many special dates and clock changes.
