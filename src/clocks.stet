@@ -138,12 +138,25 @@ fn History.read_clocks_by<Subject: Key + Copy + Owned, State: Key + Copy + Owned
   measure: Measure,
   finish: pure fn(Reading) -> Answer,
 ) -> Map<Subject, Answer> {
+  claim result.keys() == @timelines.keys()
+  claim every subject, timeline in @timelines {
+    result.get(subject) is some(answer) and any reading: Reading {
+      clock.is_right(reading, timeline, measure) and identical(answer, finish(reading))
+    }
+  }
+
   states = Set.of(clock.runs_in)
   var answers = Map<Subject, Answer>()
   for subject, timeline in @timelines {
     invariant answers.keys() == @timelines.keys()[..@timelines.size - _rest.size()]
+    invariant every done, answer in answers {
+      @timelines.has(done) and any reading: Reading {
+        clock.is_right(reading, @timelines[done], measure) and identical(answer, finish(reading))
+      }
+    }
 
-    answers[subject] = finish(timeline.run_clock(clock, measure, state => states.has(state)))
+    reading = timeline.run_clock(clock, measure, state => states.has(state))
+    answers[subject] = finish(reading)
   }
 
   answers
