@@ -89,6 +89,5 @@ proof fn finds_moment(weekly: Weekly, worked: Int, minute: Int) {
   prove local.floor_div(minute_micros) == found
   prove found.floor_div(week_minutes) == minutes.floor_div(total)
     and found.floor_mod(week_minutes) == minute
-  weekly_step(weekly, local)
   weekly_rises(weekly, local + 1, -max_local_micros)
 }
